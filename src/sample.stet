@@ -1,0 +1,60 @@
+// A soil sample, and its measurements as people write them.
+
+// A measurement in hundredths of its unit, so that comparisons are exact.
+pub type Value = Int where 0 <= it
+
+pub const max_value: Value = Int.max_value()
+
+pub table Measurement | highest: Value | expected: Str {
+  acidity             | 14_00          | "a pH from 0 to 14"
+  clay                | 100_00         | "a percentage from 0 to 100"
+  phosphorus          | max_value      | "0 or more mg/dm³"
+  depth               | max_value      | "0 or more cm"
+}
+
+// The grid treats the measurements alike, and knows each only by its position in the table.
+pub const axis_count = 4
+pub type Axis = Int where 0 <= it < axis_count
+pub type Point = [Value; axis_count]
+
+pub data Sample { label: Text, point: Point }
+
+pub type InvalidSample = blank_label | bad_value(Measurement, Text)
+
+pub fn InvalidSample.message(self) -> Text {
+  match self {
+    :blank_label => "the label is blank"
+    :bad_value(measurement, text) =>
+      "{measurement.name} has to be {measurement.expected}, with at most two decimal places, "
+        + "but it's \"{text}\""
+  }
+}
+
+// Reads a sample from its label and the text of each measurement.
+pub fn parse(label: Str, text_of: fn(Measurement) -> Text) -> Sample {
+  if label.is_blank() { fail InvalidSample.blank_label }
+  var point: Point = [0; axis_count]
+  for axis, measurement in Measurement.all {
+    text = text_of(measurement)
+    value = parse_value(text.trim()) else fail InvalidSample.bad_value(measurement, text)
+    if value > measurement.highest { fail InvalidSample.bad_value(measurement, text) }
+    point[axis] = value
+  }
+
+  Sample { label: label.trim(), point }
+}
+
+const decimal_marks = ascii_set(".,")
+
+// Reads a number with a decimal point or a decimal comma. A third decimal place is refused even if
+// it's a zero, because in Brazil 1.200 means twelve hundred.
+pub fn parse_value(text: Str) -> Value? {
+  (whole, after_mark) = text.cut_in(decimal_marks)
+  fraction = after_mark else "0"
+  if whole.is_empty() or not 1 <= fraction.size <= 2 { return none }
+  Value.of(try "{whole}{fraction.pad_end(2, '0')}".parse_digits(10))
+}
+
+pub fn value_text(value: Value) -> Text {
+  "{value / 100}.{(value % 100).zero_pad(2)}".without_trailing_zeros()
+}
