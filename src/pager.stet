@@ -1,0 +1,166 @@
+// Keeps records of any length in a file of pages, and changes them all at once or not at all.
+//
+// A record is a chain of pages, and is known by its first. Page 0 says which pages are in use.
+import bytes { Bytes }
+import io
+import ./journal { Journal }
+import ./page { Damaged, Page, PageNumber, max_body_size, page_size }
+
+// The free pages are chained through `next`, as a record's are.
+data Space { page_count: PageNumber, first_free: PageNumber = 0 }
+
+Space is Bytes { is_saved = true }
+
+const space_page: PageNumber = 0
+
+// The record that's there from the start, where the caller says where its others are.
+pub const root: PageNumber = 1
+
+pub type Presence = missing | exists
+
+// Changes wait in `journal` until they're committed. It starts as the journal that the last run
+// left behind, if any. So a reader sees that run's change without writing, and a writer finishes it
+// as part of its own commit. Recovery needs nothing else.
+pub program_only type Pager {
+  folder: Path,
+  lock: io.Lock,
+  file: io.File?,
+  journal: Journal,
+  space: Space,
+}
+
+pub type Access = reading | writing
+
+fn pages_path(folder: Path) -> Path { "{folder}/grid.pages" }
+fn journal_path(folder: Path) -> Path { "{folder}/grid.journal" }
+
+// Waits for any writer to finish. A writer also waits for the readers.
+fn attach(folder: Path, access: Access) -> Pager {
+  lock = io.lock("{folder}/", shared: access is :reading)
+  file = some(io.open(pages_path(folder))) catch io.Error { reason: :missing, .. } { none }
+  journal = journal.load(journal_path(folder))
+  Pager { folder, lock, file, journal, space: Space { page_count: root + 1 } }
+}
+
+fn Pager.is_blank(self) -> Bool { @file is none and @journal.pages.is_empty() }
+
+// Starts a page file with an empty root record. It isn't there until it's committed.
+pub fn create(folder: Path) -> Pager {
+  io.make_folders(folder)
+  var pager = attach(folder, :writing)
+  if not pager.is_blank() { fail Presence.exists }
+  pager.put_space()
+  pager.put_page(root, Page { body: [] })
+  pager
+}
+
+pub fn open(folder: Path, access: Access) -> Pager {
+  if not io.exists(folder) { fail Presence.missing }
+  var pager = attach(folder, access)
+  if pager.is_blank() { fail Presence.missing }
+  pager.space = pager.load<Space>(space_page)
+  pager
+}
+
+fn Pager.page(self, number: PageNumber) -> Page {
+  if @journal.pages.get(number) is some(page) { return page }
+  if @file is some(file) and file.read_exact(Int(number) * page_size, page_size) is some(image) {
+    return page.decode(number, image)
+  }
+
+  fail Damaged { what: "page {number} is missing" }
+}
+
+fn Pager.put_page(edit self, number: PageNumber, take page: Page) { @journal.pages[number] = page }
+
+fn Pager.put_space(edit self) { @put_page(space_page, Page { body: bytes.encode(@space) }) }
+
+// Calls `visit` with each page of a chain.
+fn Pager.follow(self, first: PageNumber, visit: fn(PageNumber, Page)) {
+  var number = first
+  for _ in 0..Int(@space.page_count) {
+    page = @page(number)
+    visit(number, page)
+    if page.next == 0 { return }
+    number = page.next
+  }
+
+  fail Damaged { what: "the chain at page {first} never ends" }
+}
+
+pub fn Pager.pages_of(self, record: PageNumber) -> List<PageNumber> {
+  var numbers = List<PageNumber>()
+  @follow(record, (number, _) => numbers.push(number))
+  numbers
+}
+
+pub fn Pager.read(self, record: PageNumber) -> List<u8> {
+  var contents = List<u8>()
+  @follow(record, (_, page) => contents.extend(page.body))
+  contents
+}
+
+pub fn Pager.load<T: Bytes<bytes.Anywhere> + Owned>(self, record: PageNumber) -> T {
+  bytes.try_decode<T>(@read(record)) else fail Damaged { what: "page {record} can't be read" }
+}
+
+// Returns a new, empty record.
+pub fn Pager.allocate(edit self) -> PageNumber {
+  var number = @space.first_free
+  if number == 0 {
+    number = @space.page_count
+    @space.page_count += 1
+  } else {
+    @space.first_free = @page(number).next
+  }
+
+  @put_space()
+  @put_page(number, Page { body: [] })
+  number
+}
+
+pub fn Pager.free(edit self, record: PageNumber) {
+  for number in @pages_of(record) {
+    @put_page(number, Page { body: [], next: @space.first_free })
+    @space.first_free = number
+  }
+
+  @put_space()
+}
+
+pub fn Pager.write(edit self, record: PageNumber, contents: [u8]) {
+  old_tail = @page(record).next
+  if old_tail != 0 { @free(old_tail) }
+
+  var number = record, rest = contents
+  while rest.size > max_body_size {
+    next = @allocate()
+    @put_page(number, Page { body: rest[..max_body_size], next })
+    (number, rest) = (next, rest[max_body_size..])
+  }
+
+  @put_page(number, Page { body: rest })
+}
+
+// The change is safe either way. If it's only in the journal, the next commit copies it.
+pub type Committed = in_place | only_in_journal(io.Error)
+
+pub fn Pager.commit(take self) -> Committed {
+  claim before io.File.write_at(_, _, _) { Journal.save returned _ }
+  claim before io.remove(_, _) { io.File.sync returned _ }
+
+  if @journal.pages.is_empty() { return :in_place }
+  @journal.save(journal_path(@folder))
+  @copy_journal_to_pages() catch e { return :only_in_journal(e) }
+  :in_place
+}
+
+fn Pager.copy_journal_to_pages(self) {
+  file = io.open_to_write(pages_path(@folder))
+  for number, page in @journal.pages { file.write_at(Int(number) * page_size, page.encode(number)) }
+  file.sync()
+
+  // If a power cut brings the journal back, it only repeats what the pages say. They don't change
+  // again until another journal has replaced it.
+  io.remove(journal_path(@folder), durable: false)
+}
