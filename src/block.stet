@@ -13,6 +13,14 @@ pub const everything = Block { low: [0; axis_count], high: [max_value; axis_coun
 
 pub fn Block.around(point: Point) -> Block { Block { low: point, high: point } }
 
+// All the points that are exactly on the line.
+pub fn Line.plane(self) -> Block {
+  var low = everything.low, high = everything.high
+  low[@axis] = @value
+  high[@axis] = @value
+  Block { low, high }
+}
+
 pub fn Block.contains(self, point: Point) -> Bool {
   claim result == every axis in 0..axis_count { @low[axis] <= point[axis] <= @high[axis] }
 
