@@ -1,0 +1,81 @@
+// Chooses where a full bucket is divided.
+import ./block { Line }
+import ./bucket { Bucket }
+import ./layout { Layout }
+import ./sample { Axis, Value, axis_count }
+
+pub type Division =
+  | separate_cells(Line)  // along a line that's already there
+  | draw(Line)
+
+// Beyond this, the directory is growing much faster than the samples, as it does when the
+// measurements rise and fall together.
+const max_cells_per_bucket = 64
+
+// The bucket has to have two samples with different measurements.
+pub fn choose(bucket: Bucket, layout: Layout, bucket_count: Int) -> Division {
+  columns = List
+    .filled_by(axis_count, axis => Column {
+      axis,
+      values: bucket.samples.map(sample => sample.point[axis]).sorted(),
+    })
+    .filter(column => column.spread() > 0)
+
+  if old_line(columns, bucket, layout) is some(line) { return :separate_cells(line) }
+
+  is_crowded = layout.cell_count > max_cells_per_bucket * bucket_count
+  column = columns.min_by(column => column.cost_of_new_line(layout, is_crowded))
+    else panic("a bucket that's divided has two different points")
+  :draw(Line { axis: column.axis, value: median_line(column.values) })
+}
+
+// A bucket's values of one measurement, in order.
+data Column { axis: Axis, values: List<Value> }
+
+fn Column.spread(self) -> Int { @values[@values.size - 1] - @values[0] }
+
+// How many samples the emptier side of a line would get.
+fn smaller_side(values: [Value], line: Value) -> Int {
+  below = values.partition_point(value => value < line)
+  min(below, values.size - below)
+}
+
+// The best of the lines that run between the bucket's samples, if any does. A line that leaves a
+// third of them on each side is even enough. Among those, it cuts across the block's longest side,
+// as a share of that scale's intervals, so that no measurement is favored.
+fn old_line(columns: [Column], bucket: Bucket, layout: Layout) -> Line? {
+  var best: Line? = none, best_score = (0, 0.0)
+  for column in columns {
+    Column { axis, values } = column
+    scale = layout.scales[axis]
+    between = scale.lines_within(values[0], values[values.size - 1])
+    value = between.max_by(line => smaller_side(values, line)) else continue
+    crossing = scale.lines_within(bucket.block.low[axis], bucket.block.high[axis])
+    score = (
+      min(smaller_side(values, value), values.size.ceil_div(3)),
+      F64(crossing.size + 1) / F64(scale.starts.size),
+    )
+    if score > best_score { (best, best_score) = (Line { axis, value }, score) }
+  }
+
+  best
+}
+
+// Normally the scale with the fewest lines gets the next, which keeps the scales even. But the
+// directory's size is the product of theirs, so a crowded one keeps to a single scale while it can.
+// That's one with many lines already, and with room for more between its values.
+fn Column.cost_of_new_line(self, layout: Layout, is_crowded: Bool) -> F64 {
+  intervals = F64(layout.interval_count(@axis))
+  if is_crowded { -intervals * F64(@spread()) } else { intervals }
+}
+
+// The value that divides these most evenly. They're in order, and not all the same.
+fn median_line(values: [Value]) -> Value {
+  require values.size > 0 and values[0] < values[values.size - 1]
+
+  // The line is at one of the values, and leaves neither side empty.
+  claim values.has(result) and values[0] < result
+
+  values.filter(value => value > values[0]).max_by(value => smaller_side(values, value))
+    else panic("the last value is above the first")
+}
