@@ -1,0 +1,128 @@
+// The grid file. Open it, make any number of changes, and commit them together.
+import bytes { Bytes }
+import ./block { Block }
+import ./bucket { Bucket, Capacity, Query }
+import ./directory { BucketId, Directory }
+import ./divide
+import ./pager { Access, Committed, Pager }
+import ./sample { Sample }
+
+// The root record.
+data Root {
+  capacity: Capacity,
+  sample_count: Size,
+  bucket_count: Size,
+  directory: directory.Outline,
+}
+
+Root is Bytes { is_saved = true }
+
+// What has happened to the grid's shape since it was opened.
+pub data Reshaping { splits: Int = 0, lines_drawn: Int = 0 }
+
+// `changed` has the buckets that differ from their pages.
+pub program_only type Grid {
+  pub readonly capacity: Capacity,
+  pub readonly sample_count: Size,
+  pub readonly bucket_count: Size,
+  pub readonly reshaping: Reshaping = Reshaping {},
+  pager: Pager,
+  directory: Directory,
+  changed: Map<BucketId, Bucket> = Map(),
+}
+
+// A grid with no lines and one bucket. It isn't there until it's committed.
+pub fn create(folder: Path, capacity: Capacity) -> Grid {
+  var pages = pager.create(folder)
+  id = pages.allocate()
+  directory = directory.create(edit pages, id)
+  changed = Map.of_pairs([(id, Bucket.empty(block.everything))])
+  Grid { capacity, sample_count: 0, bucket_count: 1, pager: pages, directory, changed }
+}
+
+pub fn open(folder: Path, access: Access) -> Grid {
+  pages = pager.open(folder, access)
+  Root { capacity, sample_count, bucket_count, directory: outline } = pages.load<Root>(pager.root)
+  Grid { capacity, sample_count, bucket_count, pager: pages, directory: directory.open(outline) }
+}
+
+pub fn Grid.commit(take self) -> Committed {
+  if not @changed.is_empty() {
+    for id, bucket in @changed { @pager.write(id, bytes.encode(bucket)) }
+    @changed.clear()
+    root = Root {
+      capacity: @capacity,
+      sample_count: @sample_count,
+      bucket_count: @bucket_count,
+      directory: @directory.save(edit @pager),
+    }
+
+    @pager.write(pager.root, bytes.encode(root))
+  }
+
+  (take @pager).commit()
+}
+
+fn Grid.bucket(self, id: BucketId) -> Bucket {
+  if @changed.get(id) is some(bucket) { bucket } else { @pager.load<Bucket>(id) }
+}
+
+pub data BucketRead { id: BucketId, block: Block, sample_count: Size, match_count: Size }
+
+// The samples are in order of their labels, and then of their measurements.
+pub data Found { samples: List<Sample>, buckets_read: List<BucketRead> }
+
+pub fn Grid.search(edit self, query: Query) -> Found {
+  var samples = List<Sample>(), buckets_read = List<BucketRead>()
+  for id in @directory.buckets_in(@pager, query.ranges).into_list().sorted() {
+    bucket = @bucket(id)
+    matches = bucket.matching(query)
+    buckets_read.push(BucketRead {
+      id,
+      block: bucket.block,
+      sample_count: bucket.samples.size,
+      match_count: matches.size,
+    })
+
+    samples.append(matches.into_list())
+  }
+
+  samples.sort_by(sample => (sample.label[..], sample.point))
+  Found { samples, buckets_read }
+}
+
+// Returns false if the sample was already there.
+pub fn Grid.insert(edit self, take sample: Sample) -> Bool {
+  id = @directory.bucket_at(@pager, sample.point)
+  edit bucket = @changed.get_or_insert_by(id, () => @pager.load<Bucket>(id))
+
+  // A bucket is only over its capacity if its samples all have the same measurements. One more of
+  // those changes nothing, and this saves looking at them all.
+  joins_pile = bucket.samples.size > @capacity and bucket.samples.key_at(0).point == sample.point
+  if not bucket.add(sample) { return false }
+  @sample_count += 1
+  if not joins_pile { @split_if_full(id) }
+  true
+}
+
+// One split is always enough, since it leaves a sample on each side, and only one is new.
+fn Grid.split_if_full(edit self, id: BucketId) {
+  bucket = @changed[id]
+  if not bucket.must_split(@capacity) { return }
+  line = match divide.choose(bucket, @directory.layout, @bucket_count) {
+    :separate_cells(line) => line
+    :draw(line) => {
+      @directory.draw(edit @pager, line)
+      @reshaping.lines_drawn += 1
+      line
+    }
+  }
+
+  (lower, upper) = bucket.split(line)
+  upper_id = @pager.allocate()
+  @directory.assign(@pager, upper.block, upper_id)
+  @changed[id] = lower
+  @changed[upper_id] = upper
+  @bucket_count += 1
+  @reshaping.splits += 1
+}

@@ -1,0 +1,102 @@
+import system { FakeDisk }
+import ./sample { Point }
+
+with Fs, Disk, FileInfo, FileControl = FakeDisk.new()
+
+// With few values, samples often tie, and ranges often end on a line.
+type Small = Int where 0 <= it <= 5
+type Label = a | b | c
+data SmallSample { label: Label, values: [Small; 4] }
+data SmallQuery { ends: [(Small, Small)?; 4], label: Label? }
+type Step = insert(List<SmallSample>) | search(SmallQuery) | reopen
+type SmallCapacity = Int where 1 <= it <= 5
+
+fn SmallSample.sample(self) -> Sample {
+  Sample { label: @label.name, point: [@values[0], @values[1], @values[2], @values[3]] }
+}
+
+fn SmallQuery.query(self) -> Query {
+  var low = block.everything.low, high = block.everything.high
+  for axis, ends in @ends {
+    if ends is some((x, y)) { (low[axis], high[axis]) = (min(x, y), max(x, y)) }
+  }
+
+  Query { ranges: Block { low, high }, label: @label.map(label => Text(label.name)) }
+}
+
+// The model's rule, which uses none of the program's code.
+fn is_wanted(query: Query, sample: Sample) -> Bool {
+  (every axis in 0..4 {
+    query.ranges.low[axis] <= sample.point[axis] <= query.ranges.high[axis]
+  }) and (query.label else sample.label) == sample.label
+}
+
+const all_samples = Query { ranges: block.everything }
+
+fn expect_search(edit grid: Grid, model: Set<Sample>, query: Query) {
+  found = grid.search(query)
+  expected = model.filter(sample => is_wanted(query, sample))
+  expect Set.of(found.samples) == expected and found.samples.size == expected.size
+
+  // It read each bucket that touches the ranges, once, and no other.
+  touching = grid.search(all_samples).buckets_read.filter(read => every axis in 0..4 {
+    read.block.low[axis] <= query.ranges.high[axis]
+      and query.ranges.low[axis] <= read.block.high[axis]
+  })
+
+  expect found.buckets_read.map(read => read.id) == touching.map(read => read.id)
+}
+
+fn expect_insert(edit grid: Grid, edit model: Set<Sample>, sample: Sample) {
+  old_line_count = grid.directory.layout.lines.size
+  expect grid.insert(sample) == model.add(sample)
+  for line in grid.directory.layout.lines[old_line_count..] {
+    expect model.any(stored => stored.point[line.axis] == line.value)
+  }
+}
+
+fn reopened(take grid: Grid) -> Grid {
+  expect grid.commit() is :in_place
+  open("db", :writing)
+}
+
+test "a grid agrees with a plain set of samples" (capacity: SmallCapacity, steps: List<Step>) {
+  var grid = create("db", capacity), model = Set<Sample>()
+  for step in steps {
+    match step {
+      :insert(samples) => for each in samples {
+        expect_insert(edit grid, edit model, each.sample())
+      }
+      :search(query) => expect_search(edit grid, model, query.query())
+      :reopen => grid = reopened(grid)
+    }
+
+    expect grid.sample_count == model.size
+  }
+
+  expect_search(edit grid, model, all_samples)
+}
+
+fn grid_of(capacity: Capacity, points: [Point]) -> Grid {
+  var grid = create("db", capacity)
+  for at, point in points { _ = grid.insert(Sample { label: "s{at}", point }) }
+  grid
+}
+
+test "a full bucket draws a line, and its neighbor's cells then separate without one" {
+  var grid = grid_of(2, [[1, 1, 0, 0], [5, 1, 0, 0], [6, 8, 0, 0], [7, 9, 0, 0]])
+  expect grid.reshaping == Reshaping { splits: 2, lines_drawn: 2 }
+  expect grid.directory.layout.cell_count == 4 and grid.bucket_count == 3
+
+  _ = grid.insert(Sample { label: "x", point: [2, 2, 0, 0] })
+  _ = grid.insert(Sample { label: "y", point: [2, 9, 0, 0] })
+  expect grid.reshaping == Reshaping { splits: 3, lines_drawn: 2 }
+}
+
+test "samples with the same measurements stay together, over several pages" {
+  var grid = reopened(grid_of(2, List.filled(500, [4, 4, 4, 4])))
+  expect grid.bucket_count == 1
+  _ = grid.insert(Sample { label: "other", point: [4, 4, 4, 3] })
+  grid = reopened(grid)
+  expect grid.search(all_samples).buckets_read.map(read => read.sample_count) == [1, 500]
+}
