@@ -1,0 +1,59 @@
+// The command line. The comments here are its help.
+import cli
+import ./block { Block }
+import ./bucket { Capacity, Query }
+import ./range { Range }
+import ./sample { Sample }
+
+// Keeps soil samples in a grid file in FOLDER, and finds them by any mix of their measurements.
+pub data Arguments { folder: cli.File, command: Command }
+
+pub type Command =
+  | create(Create)              // start an empty grid file
+  | add(label: Text, Measured)  // store one sample
+  | search(Search)              // print the matching samples as CSV, and the buckets read
+
+pub data Create {
+  capacity: Capacity = 128,  // how many samples a bucket holds
+}
+
+pub data Measured {
+  acidity: Text,     // pH
+  clay: Text,        // percent
+  phosphorus: Text,  // mg/dm³
+  depth: Text,       // cm
+}
+
+pub data Search {
+  acidity: Range?,  // LOW..HIGH, LOW.., ..HIGH or one number. The ends are included
+  clay: Range?,
+  phosphorus: Range?,
+  depth: Range?,
+  label: Text?,   // only samples with this label
+  buckets: Bool,  // list each bucket that was read
+}
+
+pub Arguments is cli.Cli { folder as "FOLDER", command as "COMMAND" }
+Create is cli.Cli
+Measured is cli.Cli
+Search is cli.Cli
+
+pub fn Measured.sample(self, label: Str) -> Sample {
+  sample.parse(label, measurement => match measurement {
+    :acidity => @acidity
+    :clay => @clay
+    :phosphorus => @phosphorus
+    :depth => @depth
+  })
+}
+
+pub fn Search.query(self) -> Query { query_of([@acidity, @clay, @phosphorus, @depth], @label) }
+
+fn query_of(ranges: [Range?; sample.axis_count], label: Text?) -> Query {
+  var low = block.everything.low, high = block.everything.high
+  for axis, given in ranges {
+    if given is some(range) { (low[axis], high[axis]) = (range.low, range.high) }
+  }
+
+  Query { ranges: Block { low, high }, label: label.map(text => Text(text.trim())) }
+}

@@ -1,0 +1,43 @@
+// What the commands tell the user.
+import ./block { Block }
+import ./grid { BucketRead, Found, Reshaping }
+import ./range { Range }
+import ./sample { Measurement }
+
+fn samples(count: Int) -> Text { count.with_noun("sample", "samples") }
+fn buckets(count: Int) -> Text { count.with_noun("bucket", "buckets") }
+fn lines(count: Int) -> Text { count.with_noun("line", "lines") }
+
+pub fn added(new_count: Int, repeated_count: Int, reshaping: Reshaping) -> Text {
+  var parts: List<Text> = ["added {samples(new_count)}"]
+  if repeated_count > 0 {
+    parts.push("skipped {repeated_count.with_commas()} already stored")
+  }
+
+  if reshaping.splits > 0 { parts.push("split {buckets(reshaping.splits)}") }
+  if reshaping.lines_drawn > 0 { parts.push("drew {lines(reshaping.lines_drawn)}") }
+  "{parts.join(", ")}\n"
+}
+
+pub fn searched(found: Found, bucket_count: Int, lists_buckets: Bool) -> Text {
+  var text = "found {samples(found.samples.size)}, "
+    + "read {found.buckets_read.size.with_commas()} of {buckets(bucket_count)}"
+  if lists_buckets {
+    for read in found.buckets_read { text.add("\n{bucket_line(read)}") }
+  }
+
+  text
+}
+
+fn bucket_line(read: BucketRead) -> Text {
+  "bucket {read.id}: {read.match_count} of {samples(read.sample_count)} in {block_text(read.block)}"
+}
+
+fn block_text(block: Block) -> Text {
+  List
+    .filled_by(
+      sample.axis_count,
+      axis => "{Measurement.all[axis].name} {Range { low: block.low[axis], high: block.high[axis] }}",
+    )
+    .join(", ")
+}
