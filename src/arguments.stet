@@ -9,9 +9,10 @@ import ./sample { Sample }
 pub data Arguments { folder: cli.File, command: Command }
 
 pub type Command =
-  | create(Create)              // start an empty grid file
-  | add(label: Text, Measured)  // store one sample
-  | search(Search)              // print the matching samples as CSV, and the buckets read
+  | create(Create)                // start an empty grid file
+  | add(label: Text, Measured)    // store one sample
+  | import(file: cli.FileOrDash)  // store all the samples of a CSV file, or none
+  | search(Search)                // print the matching samples as CSV, and the buckets read
 
 pub data Create {
   capacity: Capacity = 128,  // how many samples a bucket holds

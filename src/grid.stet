@@ -99,6 +99,8 @@ pub fn Grid.insert(edit self, take sample: Sample) -> Bool {
   // A bucket is only over its capacity if its samples all have the same measurements. One more of
   // those changes nothing, and this saves looking at them all.
   joins_pile = bucket.samples.size > @capacity and bucket.samples.key_at(0).point == sample.point
+
+  // allow(slow-guard): four comparisons check that the directory chose the right bucket.
   if not bucket.add(sample) { return false }
   @sample_count += 1
   if not joins_pile { @split_if_full(id) }

@@ -46,6 +46,8 @@ pub fn Layout.draw(edit self, line: Line) {
   }
 
   slab = Slab { start: @cell_count, rank: @interval_count(line.axis), strides }
+
+  // allow(slow-guard): one binary search checks that the line is new.
   interval = @scales[line.axis].divide(line.value)
   @slabs[line.axis].insert(interval, slab)
   @cell_count += slab_size

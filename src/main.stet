@@ -65,6 +65,7 @@ fn run(arguments: Arguments) {
   output = match arguments.command {
     :create(options) => create(folder, options.capacity)
     :add(label, measured) => add(folder, [measured.sample(label)])
+    :import(file) => add(folder, sheet.read(io.reader_or_stdin(file.path()).read_all()))
     :search(options) => search(folder, options)
   }
 
@@ -82,6 +83,7 @@ fn main() -> u8 {
   run(arguments) catch failure {
     return match failure {
       InvalidSample(problem) => stop(:invalid_input, problem.message())
+      sheet.InvalidSheet(problem) => stop(:invalid_input, problem.message)
       Presence(:missing) => stop(:file_trouble, "{folder} has no grid file. Run create first")
       Presence(:exists) => stop(:file_trouble, "{folder} already has a grid file")
       io.Error(e) => stop(:file_trouble, e.unquoted())

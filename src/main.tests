@@ -1,5 +1,5 @@
 // These tests run the real main on a simulated machine.
-import server/scenarios { CommandResult, run_command, start_command }
+import server/scenarios { CommandResult, run_command, start_command, write_file }
 
 const header = "label,acidity,clay,phosphorus,depth\n"
 
@@ -57,6 +57,27 @@ test "a sample that's added again is stored once" with scenarios {
       "added 0 samples, skipped 1 already stored\n",
     )
   )
+}
+
+test "what a search prints can be imported, from a file or a pipe" with scenarios {
+  with_grid(() => {
+    printed = run_command("db search").stdout
+    write_file("all.csv", printed)
+    _ = run_command("copy create")
+    expect_output("copy import all.csv", "added 3 samples\n")
+    expect run_command("copy import -", input: printed).stdout
+      == "added 0 samples, skipped 3 already stored\n"
+    expect run_command("copy search").stdout == printed
+  })
+}
+
+test "an import with a bad row stores nothing" with scenarios {
+  with_grid(() => {
+    write_file("in.csv", "{header}d,5,5,5,5\n,5,5,5,5\n")
+    expect_refusal("db import in.csv", 2, "line 3: the label is blank")
+    expect_refusal("db import none.csv", 1, "none.csv: no such file or folder")
+    expect run_command("db search --label d").stdout == header
+  })
 }
 
 test "mistakes are refused" with scenarios {

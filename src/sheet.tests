@@ -1,0 +1,27 @@
+const header = "label,acidity,clay,phosphorus,depth\n"
+
+test "a Brazilian spreadsheet's file is read" {
+  expect read(
+    "\u{feff}Depth;Farm;Label;Acidity;Clay;Phosphorus\r\n20;Boa Vista;Talhão 3;5,2;35;12,75\r\n"
+  ) == [Sample { label: "Talhão 3", point: [5_20, 35_00, 12_75, 20_00] }]
+}
+
+test "a label with commas, quotes or line breaks reads back the same" {
+  samples = [
+    Sample { label: each("a,b", "a;b;c;d;e;f;g", "say \"a\"", "a\nb"), point: [1, 2, 3, 4] },
+  ]
+  expect read(write(samples)) == samples
+}
+
+fn complaint(contents: [u8]) -> Text {
+  _ = read(contents) catch e { return e.message }
+  "none"
+}
+
+test complaint {
+  ""                           => "the CSV has no column named label"
+  "label,acidity,clay,depth\n" => "the CSV has no column named phosphorus"
+  [0xff]                       => "the CSV isn't UTF-8"
+  "{header}\"a,1,2,3,4\n"      => "line 2: a quote isn't closed"
+  header                       => "none"
+}
