@@ -22,6 +22,7 @@ pub fn choose(bucket: Bucket, layout: Layout, bucket_count: Int) -> Division {
     .filter(column => column.spread() > 0)
 
   if old_line(columns, bucket, layout) is some(line) { return :separate_cells(line) }
+  if line_around_samples(bucket, layout) is some(line) { return :separate_cells(line) }
 
   is_crowded = layout.cell_count > max_cells_per_bucket * bucket_count
   column = columns.min_by(column => column.cost_of_new_line(layout, is_crowded))
@@ -59,6 +60,20 @@ fn old_line(columns: [Column], bucket: Bucket, layout: Layout) -> Line? {
   }
 
   best
+}
+
+// When the samples are all in one cell, the cells that share their bucket are empty. This is a line
+// that cuts some of those off, so that a search of them won't read the full bucket. It's none once
+// the bucket has only that cell.
+fn line_around_samples(bucket: Bucket, layout: Layout) -> Line? {
+  point = bucket.samples.key_at(0).point
+  for axis, scale in layout.scales {
+    below = scale.lines_within(bucket.block.low[axis], point[axis])
+    above = scale.lines_within(point[axis], bucket.block.high[axis])
+    if (below.last() else above.first()) is some(value) { return Line { axis, value } }
+  }
+
+  none
 }
 
 // Normally the scale with the fewest lines gets the next, which keeps the scales even. But the

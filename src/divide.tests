@@ -24,10 +24,28 @@ test "a line that already runs between the samples is used before a new one is d
     == :separate_cells(Line { axis: 1, value: 25 })
 }
 
+test "empty cells are cut off before a new line is drawn" {
+  expect choose(diagonal(), layout_of([(1, 5), (1, 10), (1, 50)]), 4)
+    == :separate_cells(Line { axis: 1, value: 10 })
+  expect choose(diagonal(), layout_of([(3, 41), (3, 50)]), 4)
+    == :separate_cells(Line { axis: 3, value: 41 })
+}
+
+// The part of the bucket that's in the cell of its samples.
+fn in_one_cell(take bucket: Bucket, layout: Layout) -> Bucket {
+  for line in layout.lines {
+    if not bucket.block.is_crossed_by(line) { continue }
+    (lower, upper) = bucket.split(line)
+    bucket = if lower.samples.is_empty() { upper } else { lower }
+  }
+
+  bucket
+}
+
 test "a new line goes on the scale with the fewest, where the samples differ" {
   layout = layout_of([(0, 5), (1, 50), (3, 5), (3, 50)])
-  expect choose(diagonal(), layout, 4) == :draw(Line { axis: 2, value: 30 })
-  expect choose(bucket_of([[7, 7, 7, 7], [7, 7, 7, 8]]), layout, 4)
+  expect choose(in_one_cell(diagonal(), layout), layout, 4) == :draw(Line { axis: 2, value: 30 })
+  expect choose(in_one_cell(bucket_of([[7, 7, 7, 7], [7, 7, 7, 8]]), layout), layout, 4)
     == :draw(Line { axis: 3, value: 8 })
 }
 
@@ -35,5 +53,5 @@ test "a crowded directory grows by as few cells as it can" {
   layout = layout_of(
     [(3, 9)] + [1, 2, 3].flat_map(value => List.filled_by(4, axis => (Axis(axis), Value(value))))
   )
-  expect choose(diagonal(), layout, 1) == :draw(Line { axis: 3, value: 30 })
+  expect choose(in_one_cell(diagonal(), layout), layout, 1) == :draw(Line { axis: 3, value: 30 })
 }

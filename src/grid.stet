@@ -107,7 +107,7 @@ pub fn Grid.insert(edit self, take sample: Sample) -> Bool {
   true
 }
 
-// One split is always enough, since it leaves a sample on each side, and only one is new.
+// A split may only cut off empty cells, so a half can still be full.
 fn Grid.split_if_full(edit self, id: BucketId) {
   bucket = @changed[id]
   if not bucket.must_split(@capacity) { return }
@@ -127,4 +127,6 @@ fn Grid.split_if_full(edit self, id: BucketId) {
   @changed[upper_id] = upper
   @bucket_count += 1
   @reshaping.splits += 1
+  @split_if_full(id)
+  @split_if_full(upper_id)
 }
