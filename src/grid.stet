@@ -1,5 +1,6 @@
 // The grid file. Open it, make any number of changes, and commit them together.
 import bytes { Bytes }
+import random
 import ./block { Block }
 import ./bucket { Bucket, Capacity, Query }
 import ./directory { BucketId, Directory }
@@ -91,8 +92,23 @@ pub fn Grid.search(edit self, query: Query) -> Found {
   Found { samples, buckets_read }
 }
 
+// Returns how many of the samples were new.
+pub fn Grid.insert_all(edit self, take samples: List<Sample>) -> Int {
+  // The first samples choose the first lines. In a sorted file, those would all be from one end.
+  var rng = random.new(shuffle_seed), new_count = 0
+  rng.shuffle(edit samples)
+  for sample in take samples {
+    if @insert(sample) { new_count += 1 }
+  }
+
+  new_count
+}
+
+// It's fixed, so that the same input always makes the same grid.
+const shuffle_seed = 1
+
 // Returns false if the sample was already there.
-pub fn Grid.insert(edit self, take sample: Sample) -> Bool {
+fn Grid.insert(edit self, take sample: Sample) -> Bool {
   id = @directory.bucket_at(@pager, sample.point)
   edit bucket = @changed.get_or_insert_by(id, () => @pager.load<Bucket>(id))
 

@@ -1,3 +1,4 @@
+import random
 import system { FakeDisk }
 import ./sample { Point }
 
@@ -99,4 +100,28 @@ test "samples with the same measurements stay together, over several pages" {
   _ = grid.insert(Sample { label: "other", point: [4, 4, 4, 3] })
   grid = reopened(grid)
   expect grid.search(all_samples).buckets_read.map(read => read.sample_count) == [1, 500]
+}
+
+fn scattered(count: Size, seed: u64) -> List<Sample> {
+  var rng = random.new(seed)
+  List.filled_by(count, at => Sample {
+    label: "s{at}",
+    point: [rng.below(1000), rng.below(1000), rng.below(1000), rng.below(1000)],
+  })
+}
+
+test "every measurement narrows a search, even after an import that's sorted by one" {
+  var grid = create("db", 8)
+  expect grid.insert_all(scattered(2000, 1).sorted_by(sample => sample.point)) == 2000
+  for axis in 0..4 {
+    var read_count = 0
+    for value in 0..1000 by 100 {
+      read_count += grid.search(Query {
+        ranges: block.Line { axis, value }.plane(),
+      }).buckets_read.size
+    }
+
+    // Of ten searches, the average reads under 30% of the buckets.
+    expect read_count < 3 * grid.bucket_count
+  }
 }

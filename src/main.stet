@@ -40,12 +40,10 @@ fn create(folder: Path, capacity: Capacity) -> Output {
 }
 
 fn add(folder: Path, take samples: List<Sample>) -> Output {
-  var opened = grid.open(folder, :writing), new_count = 0, repeated_count = 0
-  for sample in take samples {
-    if opened.insert(sample) { new_count += 1 } else { repeated_count += 1 }
-  }
-
-  summary = report.added(new_count, repeated_count, opened.reshaping)
+  var opened = grid.open(folder, :writing)
+  given_count = samples.size
+  new_count = opened.insert_all(samples)
+  summary = report.added(new_count, given_count - new_count, opened.reshaping)
   commit(opened, summary)
 }
 
