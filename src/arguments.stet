@@ -13,6 +13,8 @@ pub type Command =
   | add(label: Text, Measured)    // store one sample
   | import(file: cli.FileOrDash)  // store all the samples of a CSV file, or none
   | search(Search)                // print the matching samples as CSV, and the buckets read
+  | show                          // print the counts and the dividing lines
+  | check                         // read the whole grid file, and report any damage
 
 pub data Create {
   capacity: Capacity = 128,  // how many samples a bucket holds

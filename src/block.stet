@@ -35,6 +35,17 @@ pub fn Block.is_crossed_by(self, line: Line) -> Bool {
   @low[line.axis] < line.value <= @high[line.axis]
 }
 
+// The lines that the block ends at. It has none where it reaches the end of a scale.
+pub fn Block.edges(self) -> List<Line> {
+  var edges = List<Line>()
+  for axis in 0..axis_count {
+    if @low[axis] > 0 { edges.push(Line { axis, value: @low[axis] }) }
+    if @high[axis] < max_value { edges.push(Line { axis, value: @high[axis] + 1 }) }
+  }
+
+  edges
+}
+
 // Returns the parts below and above the line.
 pub fn Block.split(self, line: Line) -> (Block, Block) {
   require @is_crossed_by(line)

@@ -40,8 +40,10 @@ pub fn Directory.save(self, edit pager: Pager) -> Outline {
     if page.is_changed { pager.write(page.number, page.entries) }
   }
 
-  Outline { lines: @layout.lines, pages: @pages.map(page => page.number) }
+  Outline { lines: @layout.lines, pages: @page_numbers() }
 }
+
+pub fn Directory.page_numbers(self) -> List<PageNumber> { @pages.map(page => page.number) }
 
 fn Directory.make_room(edit self, edit pager: Pager) {
   while @pages.size * entries_per_page < @layout.cell_count {

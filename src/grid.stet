@@ -1,10 +1,14 @@
 // The grid file. Open it, make any number of changes, and commit them together.
+part audit
+
 import bytes { Bytes }
 import random
 import ./block { Block }
 import ./bucket { Bucket, Capacity, Query }
 import ./directory { BucketId, Directory }
 import ./divide
+import ./layout { Layout }
+import ./page { Damaged }
 import ./pager { Access, Committed, Pager }
 import ./sample { Sample }
 
@@ -63,6 +67,8 @@ pub fn Grid.commit(take self) -> Committed {
 
   (take @pager).commit()
 }
+
+pub fn Grid.layout(self) -> read Layout { @directory.layout }
 
 fn Grid.bucket(self, id: BucketId) -> Bucket {
   if @changed.get(id) is some(bucket) { bucket } else { @pager.load<Bucket>(id) }

@@ -58,7 +58,9 @@ fn expect_insert(edit grid: Grid, edit model: Set<Sample>, sample: Sample) {
 
 fn reopened(take grid: Grid) -> Grid {
   expect grid.commit() is :in_place
-  open("db", :writing)
+  var again = open("db", :writing)
+  again.audit()
+  again
 }
 
 test "a grid agrees with a plain set of samples" (capacity: SmallCapacity, steps: List<Step>) {
@@ -75,6 +77,7 @@ test "a grid agrees with a plain set of samples" (capacity: SmallCapacity, steps
     expect grid.sample_count == model.size
   }
 
+  grid = reopened(grid)
   expect_search(edit grid, model, all_samples)
 }
 
@@ -124,4 +127,36 @@ test "every measurement narrows a search, even after an import that's sorted by 
     // Of ten searches, the average reads under 30% of the buckets.
     expect read_count < 3 * grid.bucket_count
   }
+}
+
+// Three buckets over four cells: one below acidity 5, and two above it, divided at clay 8.
+fn three_buckets() -> Grid {
+  reopened(grid_of(2, [[1, 1, 0, 0], [5, 1, 0, 0], [6, 8, 0, 0], [7, 9, 0, 0]]))
+}
+
+table Fault   | complaint: Str {
+  stolen_cell | "bucket 2 doesn't have all the cells of its block"
+  wrong_count | "the count of samples is wrong"
+  overfull    | "bucket 5 is over its capacity"
+  lost_page   | "a page is lost, or has two uses"
+}
+
+test "an audit finds faults that checksums can't" {
+  var grid = three_buckets()
+  fault = each(Fault.all)
+  match fault {
+    :stolen_cell => grid.directory.assign(grid.pager, Block.around([1, 9, 0, 0]), 5)
+    :wrong_count => grid.sample_count += 1
+    :overfull => grid.capacity = 1
+    :lost_page => _ = grid.pager.allocate()
+  }
+
+  complaint = {
+    grid.audit()
+    "none"
+  } catch Damaged(e) {
+    e.what
+  }
+
+  expect complaint == fault.complaint
 }

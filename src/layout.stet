@@ -37,6 +37,11 @@ pub fn Layout.of(lines: [Line]) -> Layout {
 
 pub fn Layout.interval_count(self, axis: Axis) -> Int { @scales[axis].starts.size }
 
+pub fn Layout.has_line(self, line: Line) -> Bool {
+  scale = @scales[line.axis]
+  scale.starts[scale.interval_of(line.value)] == line.value
+}
+
 pub fn Layout.draw(edit self, line: Line) {
   var strides = [0; axis_count], slab_size = 1
   for axis in 0..axis_count {

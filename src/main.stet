@@ -58,6 +58,14 @@ fn search(folder: Path, options: Search) -> Output {
   }
 }
 
+fn show(folder: Path) -> Output { Output { text: report.shape(grid.open(folder, :reading)) } }
+
+fn check(folder: Path) -> Output {
+  var opened = grid.open(folder, :reading)
+  opened.audit()
+  Output { text: "no damage found\n" }
+}
+
 fn run(arguments: Arguments) {
   folder = arguments.folder.path()
   output = match arguments.command {
@@ -65,6 +73,8 @@ fn run(arguments: Arguments) {
     :add(label, measured) => add(folder, [measured.sample(label)])
     :import(file) => add(folder, sheet.read(io.reader_or_stdin(file.path()).read_all()))
     :search(options) => search(folder, options)
+    :show => show(folder)
+    :check => check(folder)
   }
 
   io.with_stdout(print => print(output.text))

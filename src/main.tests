@@ -1,5 +1,5 @@
 // These tests run the real main on a simulated machine.
-import server/scenarios { CommandResult, run_command, start_command, write_file }
+import server/scenarios { CommandResult, read_file_bytes, run_command, start_command, write_file }
 
 const header = "label,acidity,clay,phosphorus,depth\n"
 
@@ -77,6 +77,33 @@ test "an import with a bad row stores nothing" with scenarios {
     expect_refusal("db import in.csv", 2, "line 3: the label is blank")
     expect_refusal("db import none.csv", 1, "none.csv: no such file or folder")
     expect run_command("db search --label d").stdout == header
+  })
+}
+
+test "show prints the counts and the lines" with scenarios {
+  with_grid(
+    () => expect_output(
+      "db show",
+      "3 samples in 2 buckets of capacity 2, over 2 cells\n"
+        + "acidity lines: 5.2\nclay lines: none\nphosphorus lines: none\ndepth lines: none\n",
+    )
+  )
+}
+
+test "damage to any page is reported, and gives no answer" with scenarios {
+  with_grid(() => {
+    expect_output("db check", "no damage found\n")
+    var pages = read_file_bytes("db/grid.pages") else panic("the grid was created")
+    number = each(0..pages.size / page.page_size)
+    at = number * page.page_size + 20
+    is_cut = each(true, false)
+    if is_cut { pages.truncate(at) } else { pages[at] ^= 1 }
+    write_file("db/grid.pages", pages)
+    for command in ["db check", "db search"] {
+      result = run_command(command)
+      expect result.exit_code == 3 and result.stdout == ""
+      expect result.stderr.starts_with("soilgrid: db is damaged: page ")
+    }
   })
 }
 

@@ -88,7 +88,7 @@ fn Pager.follow(self, first: PageNumber, visit: fn(PageNumber, Page)) {
   fail Damaged { what: "the chain at page {first} never ends" }
 }
 
-pub fn Pager.pages_of(self, record: PageNumber) -> List<PageNumber> {
+fn Pager.pages_of(self, record: PageNumber) -> List<PageNumber> {
   var numbers = List<PageNumber>()
   @follow(record, (number, _) => numbers.push(number))
   numbers
@@ -140,6 +140,13 @@ pub fn Pager.write(edit self, record: PageNumber, contents: [u8]) {
   }
 
   @put_page(number, Page { body: rest })
+}
+
+// Whether each page is either free or in exactly one of these records.
+pub fn Pager.is_accounted_for(self, records: [PageNumber]) -> Bool {
+  var numbers = @pages_of(space_page) + records.flat_map(record => @pages_of(record))
+  if @space.first_free != 0 { numbers.append(@pages_of(@space.first_free)) }
+  numbers.sorted() == List.filled_by(@space.page_count, number => PageNumber(number))
 }
 
 // The change is safe either way. If it's only in the journal, the next commit copies it.

@@ -1,8 +1,8 @@
 // What the commands tell the user.
 import ./block { Block }
-import ./grid { BucketRead, Found, Reshaping }
+import ./grid { BucketRead, Found, Grid, Reshaping }
 import ./range { Range }
-import ./sample { Measurement }
+import ./sample { Measurement, value_text }
 
 fn samples(count: Int) -> Text { count.with_noun("sample", "samples") }
 fn buckets(count: Int) -> Text { count.with_noun("bucket", "buckets") }
@@ -40,4 +40,19 @@ fn block_text(block: Block) -> Text {
       axis => "{Measurement.all[axis].name} {Range { low: block.low[axis], high: block.high[axis] }}",
     )
     .join(", ")
+}
+
+pub fn shape(grid: Grid) -> Text {
+  layout = grid.layout()
+  var text = "{samples(grid.sample_count)} in {buckets(grid.bucket_count)} "
+    + "of capacity {grid.capacity.with_commas()}, "
+    + "over {layout.cell_count.with_noun("cell", "cells")}\n"
+  for axis, measurement in Measurement.all {
+    values = layout.scales[axis].starts[1..].map(value => value_text(value))
+    text.add(
+      "{measurement.name} lines: {if values.is_empty() { "none" } else { values.join(" ") }}\n"
+    )
+  }
+
+  text
 }
