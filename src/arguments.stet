@@ -13,6 +13,7 @@ pub type Command =
   | add(label: Text, Measured)    // store one sample
   | import(file: cli.FileOrDash)  // store all the samples of a CSV file, or none
   | search(Search)                // print the matching samples as CSV, and the buckets read
+  | delete(Delete)                // remove the matching samples
   | show                          // print the counts and the dividing lines
   | check                         // read the whole grid file, and report any damage
 
@@ -36,10 +37,34 @@ pub data Search {
   buckets: Bool,  // list each bucket that was read
 }
 
+pub data Delete {
+  acidity: Range?,  // LOW..HIGH, LOW.., ..HIGH or one number. The ends are included
+  clay: Range?,
+  phosphorus: Range?,
+  depth: Range?,
+  label: Text?,  // only samples with this label
+  all: Bool,     // remove every sample
+}
+  where all == (label is none and [acidity, clay, phosphorus, depth].all(range => range is none)),
+    "delete needs ranges or a label, or else --all by itself"
+
 pub Arguments is cli.Cli { folder as "FOLDER", command as "COMMAND" }
 Create is cli.Cli
 Measured is cli.Cli
-Search is cli.Cli
+
+Search is cli.Cli {
+  acidity as "--acidity RANGE",
+  clay as "--clay RANGE",
+  phosphorus as "--phosphorus RANGE",
+  depth as "--depth RANGE"
+}
+
+Delete is cli.Cli {
+  acidity as "--acidity RANGE",
+  clay as "--clay RANGE",
+  phosphorus as "--phosphorus RANGE",
+  depth as "--depth RANGE"
+}
 
 pub fn Measured.sample(self, label: Str) -> Sample {
   sample.parse(label, measurement => match measurement {
@@ -51,6 +76,7 @@ pub fn Measured.sample(self, label: Str) -> Sample {
 }
 
 pub fn Search.query(self) -> Query { query_of([@acidity, @clay, @phosphorus, @depth], @label) }
+pub fn Delete.query(self) -> Query { query_of([@acidity, @clay, @phosphorus, @depth], @label) }
 
 fn query_of(ranges: [Range?; sample.axis_count], label: Text?) -> Query {
   var low = block.everything.low, high = block.everything.high

@@ -46,6 +46,13 @@ pub fn Block.edges(self) -> List<Line> {
   edges
 }
 
+// A point that's just outside one of the block's edges.
+pub fn Block.point_across(self, edge: Line) -> Point {
+  var point = @low
+  point[edge.axis] = if edge.value == @low[edge.axis] { edge.value - 1 } else { edge.value }
+  point
+}
+
 // Returns the parts below and above the line.
 pub fn Block.split(self, line: Line) -> (Block, Block) {
   require @is_crossed_by(line)

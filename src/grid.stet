@@ -1,10 +1,10 @@
 // The grid file. Open it, make any number of changes, and commit them together.
-part audit
+part audit, removal
 
 import bytes { Bytes }
 import random
 import ./block { Block }
-import ./bucket { Bucket, Capacity, Query }
+import ./bucket { Bucket, Capacity, Query, is_sparse }
 import ./directory { BucketId, Directory }
 import ./divide
 import ./layout { Layout }
@@ -23,7 +23,12 @@ data Root {
 Root is Bytes { is_saved = true }
 
 // What has happened to the grid's shape since it was opened.
-pub data Reshaping { splits: Int = 0, lines_drawn: Int = 0 }
+pub data Reshaping {
+  splits: Int = 0,
+  lines_drawn: Int = 0,
+  merges: Int = 0,
+  merges_refused: Int = 0,
+}
 
 // `changed` has the buckets that differ from their pages.
 pub program_only type Grid {

@@ -9,7 +9,7 @@ type Small = Int where 0 <= it <= 5
 type Label = a | b | c
 data SmallSample { label: Label, values: [Small; 4] }
 data SmallQuery { ends: [(Small, Small)?; 4], label: Label? }
-type Step = insert(List<SmallSample>) | search(SmallQuery) | reopen
+type Step = insert(List<SmallSample>) | remove(SmallQuery) | search(SmallQuery) | reopen
 type SmallCapacity = Int where 1 <= it <= 5
 
 fn SmallSample.sample(self) -> Sample {
@@ -56,6 +56,11 @@ fn expect_insert(edit grid: Grid, edit model: Set<Sample>, sample: Sample) {
   }
 }
 
+fn expect_remove(edit grid: Grid, edit model: Set<Sample>, query: Query) {
+  expect grid.remove(query) == model.count(sample => is_wanted(query, sample))
+  model.retain(sample => not is_wanted(query, sample))
+}
+
 fn reopened(take grid: Grid) -> Grid {
   expect grid.commit() is :in_place
   var again = open("db", :writing)
@@ -70,6 +75,7 @@ test "a grid agrees with a plain set of samples" (capacity: SmallCapacity, steps
       :insert(samples) => for each in samples {
         expect_insert(edit grid, edit model, each.sample())
       }
+      :remove(query) => expect_remove(edit grid, edit model, query.query())
       :search(query) => expect_search(edit grid, model, query.query())
       :reopen => grid = reopened(grid)
     }
@@ -159,4 +165,19 @@ test "an audit finds faults that checksums can't" {
   }
 
   expect complaint == fault.complaint
+}
+
+test "a merge that would make an L is refused, and happens once the shapes fit" {
+  var grid = three_buckets()
+  expect grid.remove(Query { ranges: block.everything, label: "s0" }) == 1
+  expect grid.reshaping == Reshaping { merges_refused: 1 } and grid.bucket_count == 3
+
+  grid = reopened(grid)
+  expect grid.remove(Query { ranges: block.everything, label: "s2" }) == 1
+  expect grid.reshaping == Reshaping { merges_refused: 1 } and grid.bucket_count == 3
+
+  grid = reopened(grid)
+  expect grid.remove(Query { ranges: block.everything, label: "s3" }) == 1
+  expect grid.reshaping == Reshaping { merges: 2 } and grid.bucket_count == 1
+  expect reopened(grid).sample_count == 1
 }

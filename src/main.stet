@@ -6,7 +6,7 @@ import cli
 import io
 import system
 import ./arguments { Arguments, Search }
-import ./bucket { Capacity }
+import ./bucket { Capacity, Query }
 import ./grid { Grid }
 import ./page { Damaged }
 import ./pager { Presence }
@@ -47,6 +47,13 @@ fn add(folder: Path, take samples: List<Sample>) -> Output {
   commit(opened, summary)
 }
 
+fn delete(folder: Path, query: Query) -> Output {
+  var opened = grid.open(folder, :writing)
+  count = opened.remove(query)
+  summary = report.deleted(count, opened.reshaping)
+  commit(opened, summary)
+}
+
 fn search(folder: Path, options: Search) -> Output {
   claim never uses files except [files.read, io.lock]
 
@@ -73,6 +80,7 @@ fn run(arguments: Arguments) {
     :add(label, measured) => add(folder, [measured.sample(label)])
     :import(file) => add(folder, sheet.read(io.reader_or_stdin(file.path()).read_all()))
     :search(options) => search(folder, options)
+    :delete(options) => delete(folder, options.query())
     :show => show(folder)
     :check => check(folder)
   }

@@ -6,6 +6,7 @@ import ./sample { Measurement, value_text }
 
 fn samples(count: Int) -> Text { count.with_noun("sample", "samples") }
 fn buckets(count: Int) -> Text { count.with_noun("bucket", "buckets") }
+fn merges(count: Int) -> Text { count.with_noun("merge", "merges") }
 fn lines(count: Int) -> Text { count.with_noun("line", "lines") }
 
 pub fn added(new_count: Int, repeated_count: Int, reshaping: Reshaping) -> Text {
@@ -16,6 +17,16 @@ pub fn added(new_count: Int, repeated_count: Int, reshaping: Reshaping) -> Text 
 
   if reshaping.splits > 0 { parts.push("split {buckets(reshaping.splits)}") }
   if reshaping.lines_drawn > 0 { parts.push("drew {lines(reshaping.lines_drawn)}") }
+  "{parts.join(", ")}\n"
+}
+
+pub fn deleted(count: Int, reshaping: Reshaping) -> Text {
+  var parts: List<Text> = ["deleted {samples(count)}"]
+  if reshaping.merges > 0 { parts.push("made {merges(reshaping.merges)}") }
+  if reshaping.merges_refused > 0 {
+    parts.push("refused {merges(reshaping.merges_refused)} that wouldn't be rectangular")
+  }
+
   "{parts.join(", ")}\n"
 }
 
