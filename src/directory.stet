@@ -100,6 +100,29 @@ pub fn Directory.draw(edit self, edit pager: Pager, line: Line) {
   }
 }
 
+// Whether the line has different buckets on its two sides anywhere.
+pub fn Directory.divides_buckets(edit self, pager: Pager, line: Line) -> Bool {
+  for cell in @layout.cells_of(line.plane()) {
+    if @get(pager, cell) != @get(pager, cell_below(cell, line)) { return true }
+  }
+
+  false
+}
+
+// Takes out lines that divide no buckets. Their slabs would leave holes, so the cells that remain
+// are copied to new pages.
+pub fn Directory.erase(edit self, edit pager: Pager, lines: Set<Line>) {
+  layout = Layout.of(@layout.lines.filter(line => not lines.has(line)))
+  var smaller = Directory { layout, pages: [] }
+  smaller.make_room(edit pager)
+  for cell in smaller.layout.cells_of(block.everything) {
+    smaller.set(pager, cell, @bucket_at(pager, smaller.layout.corner_of(cell)))
+  }
+
+  for page in @pages { pager.free(page.number) }
+  self = smaller
+}
+
 fn cell_below(cell: Cell, line: Line) -> Cell {
   var below = cell
   below[line.axis] -= 1

@@ -3,7 +3,7 @@ part audit, removal
 
 import bytes { Bytes }
 import random
-import ./block { Block }
+import ./block { Block, Line }
 import ./bucket { Bucket, Capacity, Query, is_sparse }
 import ./directory { BucketId, Directory }
 import ./divide
@@ -28,6 +28,7 @@ pub data Reshaping {
   lines_drawn: Int = 0,
   merges: Int = 0,
   merges_refused: Int = 0,
+  lines_erased: Int = 0,
 }
 
 // `changed` has the buckets that differ from their pages.

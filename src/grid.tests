@@ -59,6 +59,10 @@ fn expect_insert(edit grid: Grid, edit model: Set<Sample>, sample: Sample) {
 fn expect_remove(edit grid: Grid, edit model: Set<Sample>, query: Query) {
   expect grid.remove(query) == model.count(sample => is_wanted(query, sample))
   model.retain(sample => not is_wanted(query, sample))
+
+  // No line is left that isn't some bucket's edge.
+  edges = grid.search(all_samples).buckets_read.flat_map(read => read.block.edges())
+  expect Set.of(edges) == Set.of(grid.layout().lines)
 }
 
 fn reopened(take grid: Grid) -> Grid {
@@ -178,6 +182,6 @@ test "a merge that would make an L is refused, and happens once the shapes fit" 
 
   grid = reopened(grid)
   expect grid.remove(Query { ranges: block.everything, label: "s3" }) == 1
-  expect grid.reshaping == Reshaping { merges: 2 } and grid.bucket_count == 1
+  expect grid.reshaping == Reshaping { merges: 2, lines_erased: 2 } and grid.bucket_count == 1
   expect reopened(grid).sample_count == 1
 }

@@ -83,7 +83,7 @@ test "an import with a bad row stores nothing" with scenarios {
 test "delete removes what a search would find, and sparse buckets merge" with scenarios {
   with_grid(() => {
     expect_output("db delete --label a --depth 40", "deleted 0 samples\n")
-    expect_output("db delete --depth ..20", "deleted 2 samples, made 1 merge\n")
+    expect_output("db delete --depth ..20", "deleted 2 samples, made 1 merge, erased 1 line\n")
     expect run_command("db search") == CommandResult {
       stdout: "{header}c,6.1,55,30,40\n",
       stderr: "found 1 sample, read 1 of 1 bucket\n",
@@ -95,7 +95,7 @@ test "deleting everything takes --all, by itself" with scenarios {
   with_grid(() => {
     expect run_command("db delete").exit_code == 2
     expect run_command("db delete --all --clay 20").exit_code == 2
-    expect_output("db delete --all", "deleted 3 samples, made 1 merge\n")
+    expect_output("db delete --all", "deleted 3 samples, made 1 merge, erased 1 line\n")
   })
 }
 

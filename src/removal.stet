@@ -20,45 +20,55 @@ pub fn Grid.remove(edit self, query: Query) -> Int {
 
 // A bucket that has been absorbed is no longer in `changed`.
 fn Grid.merge_sparse(edit self, thinned: [BucketId]) {
+  var crossed = Set<Line>()
   for id in thinned {
-    while @changed.has(id) and @absorb_neighbor(id) { @reshaping.merges += 1 }
+    while @changed.has(id) and @absorb_neighbor(id) is some(edge) {
+      crossed.add(edge)
+      @reshaping.merges += 1
+    }
   }
+
+  idle = crossed.filter(line => not @directory.divides_buckets(@pager, line))
+  if not idle.is_empty() { @directory.erase(edit @pager, idle) }
+  @reshaping.lines_erased += idle.size
 
   // Any sparse neighbors that are left have the wrong shapes.
   var refused = Set<(BucketId, BucketId)>()
   for id in thinned.filter(id => @changed.has(id)) {
-    for (other, _) in @sparse_neighbors(id) { refused.add((min(id, other), max(id, other))) }
+    for other in @sparse_neighbors(id) { refused.add((min(id, other.id), max(id, other.id))) }
   }
 
   @reshaping.merges_refused += refused.size
 }
 
-// Returns false if no neighbor can be merged with it.
-fn Grid.absorb_neighbor(edit self, id: BucketId) -> Bool {
-  for (neighbor_id, neighbor) in @sparse_neighbors(id) {
-    merged = @changed[id].merge(neighbor) else continue
-    @directory.assign(@pager, neighbor.block, id)
+// Returns the line that was between them, or none if no neighbor can be merged with this bucket.
+fn Grid.absorb_neighbor(edit self, id: BucketId) -> Line? {
+  for neighbor in @sparse_neighbors(id) {
+    merged = @changed[id].merge(neighbor.bucket) else continue
+    @directory.assign(@pager, neighbor.bucket.block, id)
     @changed[id] = merged
-    _ = @changed.swap_remove(neighbor_id)
-    @pager.free(neighbor_id)
+    _ = @changed.swap_remove(neighbor.id)
+    @pager.free(neighbor.id)
     @bucket_count -= 1
-    return true
+    return neighbor.edge
   }
 
-  false
+  none
 }
+
+data Neighbor { id: BucketId, bucket: Bucket, edge: Line }
 
 // The neighbors whose samples are few enough to join this bucket's. It looks at one across each
 // edge, since a neighbor of the right shape would be the only one there.
-fn Grid.sparse_neighbors(edit self, id: BucketId) -> List<(BucketId, Bucket)> {
-  (block, size) = (@changed[id].block, @changed[id].samples.size)
-  var neighbors = List<(BucketId, Bucket)>()
+fn Grid.sparse_neighbors(edit self, of: BucketId) -> List<Neighbor> {
+  (block, size) = (@changed[of].block, @changed[of].samples.size)
+  var neighbors = List<Neighbor>()
   if not is_sparse(size, @capacity) { return neighbors }
   for edge in block.edges() {
-    neighbor_id = @directory.bucket_at(@pager, block.point_across(edge))
-    neighbor = @bucket(neighbor_id)
-    if is_sparse(size + neighbor.samples.size, @capacity) {
-      neighbors.push((neighbor_id, neighbor))
+    id = @directory.bucket_at(@pager, block.point_across(edge))
+    bucket = @bucket(id)
+    if is_sparse(size + bucket.samples.size, @capacity) {
+      neighbors.push(Neighbor { id, bucket, edge })
     }
   }
 

@@ -27,6 +27,7 @@ pub fn deleted(count: Int, reshaping: Reshaping) -> Text {
     parts.push("refused {merges(reshaping.merges_refused)} that wouldn't be rectangular")
   }
 
+  if reshaping.lines_erased > 0 { parts.push("erased {lines(reshaping.lines_erased)}") }
   "{parts.join(", ")}\n"
 }
 
