@@ -119,8 +119,13 @@ pub fn Directory.erase(edit self, edit pager: Pager, lines: Set<Line>) {
     smaller.set(pager, cell, @bucket_at(pager, smaller.layout.corner_of(cell)))
   }
 
-  for page in @pages { pager.free(page.number) }
+  @free(edit pager)
   self = smaller
+}
+
+// Gives back its pages, before it's replaced.
+pub fn Directory.free(self, edit pager: Pager) {
+  for page in @pages { pager.free(page.number) }
 }
 
 fn cell_below(cell: Cell, line: Line) -> Cell {

@@ -12,10 +12,11 @@ import ./page { Damaged }
 import ./pager { Access, Committed, Pager }
 import ./sample { Sample }
 
-// The root record.
+// The root record. `peak_count` is the most samples there have been since the grid was redrawn.
 data Root {
   capacity: Capacity,
   sample_count: Size,
+  peak_count: Size,
   bucket_count: Size,
   directory: directory.Outline,
 }
@@ -29,6 +30,7 @@ pub data Reshaping {
   merges: Int = 0,
   merges_refused: Int = 0,
   lines_erased: Int = 0,
+  is_redrawn: Bool = false,
 }
 
 // `changed` has the buckets that differ from their pages.
@@ -37,6 +39,7 @@ pub program_only type Grid {
   pub readonly sample_count: Size,
   pub readonly bucket_count: Size,
   pub readonly reshaping: Reshaping = Reshaping {},
+  peak_count: Size = 0,
   pager: Pager,
   directory: Directory,
   changed: Map<BucketId, Bucket> = Map(),
@@ -53,8 +56,15 @@ pub fn create(folder: Path, capacity: Capacity) -> Grid {
 
 pub fn open(folder: Path, access: Access) -> Grid {
   pages = pager.open(folder, access)
-  Root { capacity, sample_count, bucket_count, directory: outline } = pages.load<Root>(pager.root)
-  Grid { capacity, sample_count, bucket_count, pager: pages, directory: directory.open(outline) }
+  root = pages.load<Root>(pager.root)
+  Grid {
+    capacity: root.capacity,
+    sample_count: root.sample_count,
+    peak_count: root.peak_count,
+    bucket_count: root.bucket_count,
+    pager: pages,
+    directory: directory.open(root.directory),
+  }
 }
 
 pub fn Grid.commit(take self) -> Committed {
@@ -64,6 +74,7 @@ pub fn Grid.commit(take self) -> Committed {
     root = Root {
       capacity: @capacity,
       sample_count: @sample_count,
+      peak_count: @peak_count,
       bucket_count: @bucket_count,
       directory: @directory.save(edit @pager),
     }
@@ -131,6 +142,7 @@ fn Grid.insert(edit self, take sample: Sample) -> Bool {
   // allow(slow-guard): four comparisons check that the directory chose the right bucket.
   if not bucket.add(sample) { return false }
   @sample_count += 1
+  @peak_count = max(@peak_count, @sample_count)
   if not joins_pile { @split_if_full(id) }
   true
 }

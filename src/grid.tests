@@ -185,3 +185,18 @@ test "a merge that would make an L is refused, and happens once the shapes fit" 
   expect grid.reshaping == Reshaping { merges: 2, lines_erased: 2 } and grid.bucket_count == 1
   expect reopened(grid).sample_count == 1
 }
+
+test "a grid that's thinned a slice at a time stays right, and ends as one bucket" {
+  var grid = create("db", 3), model = Set<Sample>(), redraw_count = 0
+  for sample in scattered(400, each(1, 2, 3)) { expect_insert(edit grid, edit model, sample) }
+  for step in 1..=12 {
+    ranges = block.everything.split(Line { axis: step % 4, value: step * 84 }).0
+    expect_remove(edit grid, edit model, Query { ranges })
+    if grid.reshaping.is_redrawn { redraw_count += 1 }
+    grid = reopened(grid)
+    expect_search(edit grid, model, all_samples)
+  }
+
+  expect redraw_count > 0
+  expect grid.sample_count == 0 and grid.bucket_count == 1 and grid.layout().cell_count == 1
+}

@@ -14,12 +14,39 @@ pub fn Grid.remove(edit self, query: Query) -> Int {
   }
 
   @sample_count -= removed_count
-  @merge_sparse(thinned)
+  crossed = @merge_sparse(thinned)
+  refused_count = @count_refused_merges(thinned)
+  if refused_count > 0 and @sample_count <= @peak_count / 4 {
+    @redraw()
+  } else {
+    @reshaping.merges_refused += refused_count
+    @erase_idle_lines(crossed)
+  }
+
   removed_count
 }
 
-// A bucket that has been absorbed is no longer in `changed`.
-fn Grid.merge_sparse(edit self, thinned: [BucketId]) {
+// Merges can jam, with sparse buckets arranged like a pinwheel's blades, so that no two make a
+// block. This starts again from one bucket. It waits until three quarters of the samples have gone,
+// so it costs less than deleting them did.
+fn Grid.redraw(edit self) {
+  var samples = List<Sample>()
+  for id in @directory.buckets_in(@pager, block.everything) {
+    samples.append(@bucket(id).samples.keys())
+    @pager.free(id)
+  }
+
+  @directory.free(edit @pager)
+  first = @pager.allocate()
+  @directory = directory.create(edit @pager, first)
+  @changed = Map.of_pairs([(first, Bucket.empty(block.everything))])
+  (@sample_count, @peak_count, @bucket_count) = (0, 0, 1)
+  _ = @insert_all(samples)
+  @reshaping = Reshaping { is_redrawn: true }
+}
+
+// Returns the lines that it merged across. An absorbed bucket is no longer in `changed`.
+fn Grid.merge_sparse(edit self, thinned: [BucketId]) -> Set<Line> {
   var crossed = Set<Line>()
   for id in thinned {
     while @changed.has(id) and @absorb_neighbor(id) is some(edge) {
@@ -28,17 +55,23 @@ fn Grid.merge_sparse(edit self, thinned: [BucketId]) {
     }
   }
 
+  crossed
+}
+
+// After the merges, any sparse neighbors that are left have the wrong shapes.
+fn Grid.count_refused_merges(edit self, thinned: [BucketId]) -> Int {
+  var pairs = Set<(BucketId, BucketId)>()
+  for id in thinned.filter(id => @changed.has(id)) {
+    for other in @sparse_neighbors(id) { pairs.add((min(id, other.id), max(id, other.id))) }
+  }
+
+  pairs.size
+}
+
+fn Grid.erase_idle_lines(edit self, crossed: Set<Line>) {
   idle = crossed.filter(line => not @directory.divides_buckets(@pager, line))
   if not idle.is_empty() { @directory.erase(edit @pager, idle) }
   @reshaping.lines_erased += idle.size
-
-  // Any sparse neighbors that are left have the wrong shapes.
-  var refused = Set<(BucketId, BucketId)>()
-  for id in thinned.filter(id => @changed.has(id)) {
-    for other in @sparse_neighbors(id) { refused.add((min(id, other.id), max(id, other.id))) }
-  }
-
-  @reshaping.merges_refused += refused.size
 }
 
 // Returns the line that was between them, or none if no neighbor can be merged with this bucket.

@@ -28,6 +28,7 @@ pub fn deleted(count: Int, reshaping: Reshaping) -> Text {
   }
 
   if reshaping.lines_erased > 0 { parts.push("erased {lines(reshaping.lines_erased)}") }
+  if reshaping.is_redrawn { parts.push("redrew the grid from the samples that are left") }
   "{parts.join(", ")}\n"
 }
 
