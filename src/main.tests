@@ -1,5 +1,8 @@
 // These tests run the real main on a simulated machine.
-import server/scenarios { CommandResult, read_file_bytes, run_command, start_command, write_file }
+import server/scenarios {
+  CommandResult, check_all_or_nothing, check_concurrent, read_file_bytes, run_command,
+  start_command, write_file,
+}
 
 const header = "label,acidity,clay,phosphorus,depth\n"
 
@@ -147,4 +150,48 @@ test "a reader that goes away ends the tool with 141" with scenarios {
     process.close_output()
     expect process.wait_for_exit(1m) == 141
   })
+}
+
+// Between them, these split, draw, merge and erase.
+table Change | command: Str {
+  add        | "db add d --acidity 7 --clay 60 --phosphorus 1 --depth 10"
+  import     | "db import more.csv"
+  delete     | "db delete --depth 20"
+}
+
+fn with_more_to_import(scene: fn()) {
+  with_grid(() => {
+    write_file("more.csv", "{header}e,4,70,9,20\nf,4.1,10,2,60\ng,6.5,42,80,20\n")
+    scene()
+  })
+}
+
+const state_commands: List<Text> = [
+  "db search",
+  "db search --acidity 4.1..6.1",
+  "db show",
+  "db check",
+]
+
+test "whatever fails, a change happens completely or not at all" with scenarios {
+  change = each(Change.all)
+  with_more_to_import(() => check_all_or_nothing(change.command, reads: state_commands))
+}
+
+test "whatever fails, a grid file is created completely or not at all" with scenarios {
+  scenarios.run(
+    main,
+    autostart: false,
+    () => check_all_or_nothing("db create", reads: state_commands),
+  )
+}
+
+test "two commands at once act as if one ran after the other" with scenarios {
+  (first, second) = each(
+    (Change.add.command, Change.import.command),
+    (Change.import.command, Change.delete.command),
+    (Change.delete.command, "db search"),
+    ("db search", Change.import.command),
+  )
+  with_more_to_import(() => check_concurrent(first, second, reads: state_commands))
 }
