@@ -57,3 +57,28 @@ test "after a power cut, a record is old or new, and new if the commit returned"
   expect open("db", :writing).commit() is :in_place
   expect not io.exists("db/grid.journal") and open("db", :reading).read(root) == found
 }
+
+test "a change that only reached the journal is read, and the next change keeps it" {
+  create_with(filler(5))
+  var first = open("db", :writing)
+  record = first.allocate()
+  first.write(record, filler(7))
+  Fs.denied = ["db/grid.pages"]
+  expect first.commit() is :only_in_journal(_)
+
+  Fs.denied = []
+  expect open("db", :reading).read(record) == filler(7)
+
+  var second = open("db", :writing)
+  second.write(root, filler(9))
+  expect second.commit() is :in_place and not io.exists("db/grid.journal")
+  third = open("db", :reading)
+  expect third.read(record) == filler(7) and third.read(root) == filler(9)
+}
+
+test "a chain that loops, or a record of the wrong kind, is damage" {
+  var pager = create("db")
+  expect pager.load<Space>(root) fails Damaged { .. }
+  pager.put_page(root, Page { body: [], next: root })
+  expect pager.read(root) fails Damaged { .. }
+}
