@@ -78,10 +78,11 @@ fn line_around_samples(bucket: Bucket, layout: Layout) -> Line? {
 
 // Normally the scale with the fewest lines gets the next, which keeps the scales even. But the
 // directory's size is the product of theirs, so a crowded one keeps to a single scale while it can.
-// That's one with many lines already, and with room for more between its values.
+// That's one with many lines already, and with room for more between its values. The count is
+// squared because each line also narrows the spread, which would otherwise cancel its lead.
 fn Column.cost_of_new_line(self, layout: Layout, is_crowded: Bool) -> F64 {
   intervals = F64(layout.interval_count(@axis))
-  if is_crowded { -intervals * F64(@spread()) } else { intervals }
+  if is_crowded { -intervals * intervals * F64(@spread()) } else { intervals }
 }
 
 // The value that divides these most evenly. They're in order, and not all the same.

@@ -55,3 +55,9 @@ test "a crowded directory grows by as few cells as it can" {
   )
   expect choose(in_one_cell(diagonal(), layout), layout, 1) == :draw(Line { axis: 3, value: 30 })
 }
+
+test "a crowded directory keeps to its busiest scale, though its cells are narrower there" {
+  layout = layout_of(List.filled_by(99, at => (Axis(2), Value(1000 + at))))
+  expect choose(in_one_cell(bucket_of([[0; 4], [0, 0, 2, 900]]), layout), layout, 1)
+    == :draw(Line { axis: 2, value: 2 })
+}
