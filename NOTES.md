@@ -7,6 +7,13 @@
 - **What about more samples with identical measurements than a bucket holds?** No line can divide
   them, so their bucket grows past its capacity. Refusing them would lose real data.
 - **Which units?** Acidity is pH, clay is a percentage, phosphorus is in mg/dm³ and depth is in cm.
+- **May a full bucket ever go undivided, to save space?** The spec says that it splits, so it does.
+  But the directory has a cell for every combination of intervals, and it swells if the samples
+  force many lines on every scale. That takes many samples that tie on three measurements, for each
+  choice of the fourth. Made-up data of that kind took 60 MB for 20,000 samples, and 700 MB and
+  20 seconds for 40,000. Three million tightly correlated samples, with such ties at the ends of
+  their scales, hadn't imported after 40 seconds and 2.6 GB. A larger `--capacity` needs fewer lines.
+  The cure would be overflow pages, or a directory of two levels.
 
 ## Rules that must always hold
 1. A search gives me every sample in my ranges, once, and no other.
@@ -18,3 +25,22 @@
 5. Every dividing line is at a value that a stored sample had when the line was drawn.
 6. A search reads only the buckets whose blocks touch my ranges, and tells me which it read.
 7. A damaged file is reported, and never gives me a wrong answer.
+
+## Other rules
+- pH is from 0 to 14, clay is from 0 to 100, and nothing is negative. A third decimal place is
+  refused, even a zero, since 1.200 may mean twelve hundred.
+- A label can't be blank. Spaces around a label, or around a sample's number, are dropped.
+- A search lists samples by label, and then by acidity, clay, phosphorus and depth.
+- Labels aren't indexed, so `--label` by itself reads every bucket.
+- A sample that's exactly on a line belongs above it.
+- A new line goes on the scale with the fewest, among those where the bucket's samples differ. Once
+  there are over 64 cells for each bucket, new lines keep to one scale, to hold the directory down.
+- After a deletion, a bucket that lost samples merges with a neighbor if together they're at most
+  70% full, or hold one sample. A line that no longer divides any buckets is erased. A line stays
+  when the sample that it was drawn from is deleted.
+- If a deletion has a merge refused, and leaves at most a quarter of the most samples that the grid
+  has held since it was last drawn, the grid is drawn afresh from those that are left.
+- The page file never shrinks. Freed pages are blanked, and used again.
+- A change waits for other commands on the same folder. Searches run side by side.
+- If a change reaches the journal but not the pages, as on a full disk, it succeeds with a warning.
+  If a command fails or is killed without confirming, it's safe to run it again.
