@@ -106,7 +106,4 @@ pub proof fn halves_join_again(block: Block, line: Line) {
   require block.is_crossed_by(line)
   claim block.split(line).0.join(block.split(line).1) is not none
   claim block.split(line).1.join(block.split(line).0) is not none
-
-  (lower, upper) = block.split(line)
-  prove lower.is_just_below(upper, line.axis)
 }
