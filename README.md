@@ -67,9 +67,10 @@ After a crash, `grid.journal` may be left in the folder. It's part of the data, 
   file has been synced. A search writes to no file.
 
 ## What's only tested
-- That the directory points each cell at the right bucket, and so that a whole search is exact and
-  reads no needless bucket; and that lines are drawn from the stored samples. Generated inserts,
-  deletions and searches are compared with a plain set, and scripts do so with 300,000 samples.
+- That split and merged buckets are saved, and that the directory points each cell at the right one.
+  So it's only tested that a whole search is exact and reads no needless bucket, and also that lines
+  are drawn from the stored samples. Generated inserts, deletions and searches are compared with a
+  plain set, and scripts do so with 300,000 samples.
 - That a change is all or nothing, and is kept once confirmed. A kill, a power cut and a failing disk
   are simulated at each file operation, and the built program is killed for real.
 - Commands that run at the same time, reading and printing numbers and CSV, and noticing damage.
