@@ -1,6 +1,6 @@
 import random
 import system { FakeDisk }
-import ./sample { Point }
+import ./sample { Point, max_value }
 
 with Fs, Disk, FileInfo, FileControl = FakeDisk.new()
 
@@ -37,7 +37,9 @@ const all_samples = Query { ranges: block.everything }
 fn expect_search(edit grid: Grid, model: Set<Sample>, query: Query) {
   found = grid.search(query)
   expected = model.filter(sample => is_wanted(query, sample))
-  expect Set.of(found.samples) == expected and found.samples.size == expected.size
+  expect found.samples == expected.keys().sorted_by(
+    sample => (sample.label[..], sample.point[0], sample.point[1], sample.point[2], sample.point[3])
+  )
 
   // It read each bucket that touches the ranges, once, and no other.
   touching = grid.search(all_samples).buckets_read.filter(read => every axis in 0..4 {
@@ -46,6 +48,12 @@ fn expect_search(edit grid: Grid, model: Set<Sample>, query: Query) {
   })
 
   expect found.buckets_read.map(read => read.id) == touching.map(read => read.id)
+  for read in found.buckets_read {
+    expect read.sample_count
+      == model.count(sample => is_wanted(Query { ranges: read.block }, sample))
+    expect read.match_count
+      == expected.count(sample => is_wanted(Query { ranges: read.block }, sample))
+  }
 }
 
 fn expect_insert(edit grid: Grid, edit model: Set<Sample>, sample: Sample) {
@@ -57,12 +65,20 @@ fn expect_insert(edit grid: Grid, edit model: Set<Sample>, sample: Sample) {
 }
 
 fn expect_remove(edit grid: Grid, edit model: Set<Sample>, query: Query) {
+  old_lines = grid.layout().lines
+  grid.reshaping = Reshaping {}
   expect grid.remove(query) == model.count(sample => is_wanted(query, sample))
   model.retain(sample => not is_wanted(query, sample))
 
   // No line is left that isn't some bucket's edge.
   edges = grid.search(all_samples).buckets_read.flat_map(read => read.block.edges())
   expect Set.of(edges) == Set.of(grid.layout().lines)
+
+  // A redrawn grid takes its lines from the samples that are left. Otherwise no line is new.
+  for line in grid.layout().lines {
+    is_stored = model.any(stored => stored.point[line.axis] == line.value)
+    expect if grid.reshaping.is_redrawn { is_stored } else { old_lines.has(line) }
+  }
 }
 
 fn reopened(take grid: Grid) -> Grid {
@@ -144,17 +160,35 @@ fn three_buckets() -> Grid {
   reopened(grid_of(2, [[1, 1, 0, 0], [5, 1, 0, 0], [6, 8, 0, 0], [7, 9, 0, 0]]))
 }
 
-table Fault   | complaint: Str {
-  stolen_cell | "bucket 2 doesn't have all the cells of its block"
-  wrong_count | "the count of samples is wrong"
-  overfull    | "bucket 5 is over its capacity"
-  lost_page   | "a page is lost, or has two uses"
+table Fault         | complaint: Str {
+  overlapping_block | "bucket 2 doesn't have all the cells of its block"
+  shrunken_block    | "a cell is outside its bucket's block"
+  ragged_block      | "bucket 2 ends in the middle of a cell"
+  extra_bucket      | "the count of buckets is wrong"
+  shared_page       | "a page is lost, or has two uses"
+  stolen_cell       | "bucket 2 doesn't have all the cells of its block"
+  wrong_count       | "the count of samples is wrong"
+  overfull          | "bucket 5 is over its capacity"
+  lost_page         | "a page is lost, or has two uses"
+}
+
+// Saves the bucket below acidity 5 with another block.
+fn reshape_first_bucket(edit grid: Grid, high: Point) {
+  var bucket = Bucket.empty(Block { low: block.everything.low, high })
+  for sample in grid.bucket(2).samples { _ = bucket.add(sample) }
+  grid.pager.write(2, bytes.encode(bucket))
 }
 
 test "an audit finds faults that checksums can't" {
   var grid = three_buckets()
+  grid.audit()
   fault = each(Fault.all)
   match fault {
+    :overlapping_block => reshape_first_bucket(edit grid, block.everything.high)
+    :shrunken_block => reshape_first_bucket(edit grid, [4, 7, max_value, max_value])
+    :ragged_block => reshape_first_bucket(edit grid, [3, max_value, max_value, max_value])
+    :extra_bucket => grid.bucket_count += 1
+    :shared_page => grid.pager.free(grid.directory.page_numbers()[0])
     :stolen_cell => grid.directory.assign(grid.pager, Block.around([1, 9, 0, 0]), 5)
     :wrong_count => grid.sample_count += 1
     :overfull => grid.capacity = 1
@@ -186,17 +220,47 @@ test "a merge that would make an L is refused, and happens once the shapes fit" 
   expect reopened(grid).sample_count == 1
 }
 
+test "a refused merge redraws the grid at a quarter of the peak, which earlier commands set" {
+  var grid = grid_of(2, [[1, 1, 0, 0], [5, 1, 0, 0], [6, 8, 0, 0], [7, 9, 0, 0]])
+  peak_count = each(11, 12)
+  grid.peak_count = peak_count
+  grid = reopened(grid)
+  expect grid.remove(Query { ranges: block.everything, label: "s0" }) == 1
+  if peak_count == 12 {
+    expect grid.reshaping == Reshaping { is_redrawn: true } and reopened(grid).peak_count == 3
+  } else {
+    expect grid.reshaping == Reshaping { merges_refused: 1 } and reopened(grid).peak_count == 11
+  }
+}
+
 test "a grid that's thinned a slice at a time stays right, and ends as one bucket" {
-  var grid = create("db", 3), model = Set<Sample>(), redraw_count = 0
+  var grid = create("db", 3), model = Set<Sample>(), redraw_count = 0, peak_count = 400
   for sample in scattered(400, each(1, 2, 3)) { expect_insert(edit grid, edit model, sample) }
   for step in 1..=12 {
     ranges = block.everything.split(Line { axis: step % 4, value: step * 84 }).0
     expect_remove(edit grid, edit model, Query { ranges })
-    if grid.reshaping.is_redrawn { redraw_count += 1 }
+    if grid.reshaping.is_redrawn {
+      expect 4 * model.size <= peak_count
+      (redraw_count, peak_count) = (redraw_count + 1, model.size)
+    } else {
+      expect grid.reshaping.merges_refused == 0 or 4 * model.size > peak_count
+    }
+
     grid = reopened(grid)
+    expect grid.peak_count == peak_count
     expect_search(edit grid, model, all_samples)
   }
 
   expect redraw_count > 0
   expect grid.sample_count == 0 and grid.bucket_count == 1 and grid.layout().cell_count == 1
+}
+
+test "a redrawn grid's lines are at values of the samples that are left" {
+  var grid = create("db", 3), model = Set<Sample>()
+  for sample in scattered(400, each(1, 2, 3)) { expect_insert(edit grid, edit model, sample) }
+  expect_remove(edit grid, edit model, Query {
+    ranges: block.everything.split(Line { axis: 0, value: 850 }).0,
+  })
+
+  expect grid.reshaping.is_redrawn and grid.layout().lines.size > 4
 }
