@@ -65,9 +65,15 @@ fn search(folder: Path, options: Search) -> Output {
   }
 }
 
-fn show(folder: Path) -> Output { Output { text: report.shape(grid.open(folder, :reading)) } }
+fn show(folder: Path) -> Output {
+  claim never uses files except [files.read, io.lock]
+
+  Output { text: report.shape(grid.open(folder, :reading)) }
+}
 
 fn check(folder: Path) -> Output {
+  claim never uses files except [files.read, io.lock]
+
   var opened = grid.open(folder, :reading)
   opened.audit()
   Output { text: "no damage found\n" }

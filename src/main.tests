@@ -1,6 +1,6 @@
 // These tests run the real main on a simulated machine.
 import server/scenarios {
-  CommandResult, check_all_or_nothing, check_concurrent, read_file_bytes, run_command,
+  CommandResult, check_all_or_nothing, check_concurrent, main_host, read_file_bytes, run_command,
   start_command, write_file,
 }
 
@@ -50,6 +50,38 @@ test "a search prints the matching samples, and the buckets that it read" with s
     expect run_command("db search --phosphorus 13..30").stdout == "{header}c,6.1,55,30,40\n"
     expect run_command("db search --label c").stdout == "{header}c,6.1,55,30,40\n"
     expect run_command("db search --label d").stdout == header
+  })
+}
+
+test "samples with one label are listed by acidity, clay, phosphorus and depth" with scenarios {
+  rows: List<Text> = [
+    "a,1,9,9,9", "a,2,1,9,9", "a,2,2,1,9", "a,2,2,2,1", "a,2,2,2,10", "a,10,0,0,0", "b,0,0,0,0",
+  ]
+  scenarios.run(main, autostart: false, () => {
+    _ = run_command("db create --capacity {each(2, 128)}")
+    _ = run_command("db import -", input: "{header}{rows.reversed().join("\n")}\n")
+    expect run_command("db search").stdout == "{header}{rows.join("\n")}\n"
+  })
+}
+
+test "spaces around a label are dropped, wherever it's given" with scenarios {
+  with_grid(() => {
+    expect_output(
+      add_command("' a '", ["4.5", "20", "3.5", "20"]),
+      "added 0 samples, skipped 1 already stored\n",
+    )
+    expect run_command("db search --label ' c '").stdout == "{header}c,6.1,55,30,40\n"
+    expect_output("db delete --label ' c '", "deleted 1 sample\n")
+  })
+}
+
+test "each option of search and delete is about its own measurement" with scenarios {
+  option = each("--acidity 6.1", "--clay 55", "--phosphorus 30", "--depth 40")
+  with_grid(() => {
+    expect run_command("db search {option}").stdout == "{header}c,6.1,55,30,40\n"
+    expect run_command("db delete --all {option}").exit_code == 2
+    expect_output("db delete {option}", "deleted 1 sample\n")
+    expect run_command("db search").stdout == "{header}a,4.5,20,3.5,20\nb,5.2,35,12,20\n"
   })
 }
 
@@ -126,6 +158,37 @@ test "damage to any page is reported, and gives no answer" with scenarios {
       expect result.exit_code == 3 and result.stdout == ""
       expect result.stderr.starts_with("soilgrid: db is damaged: page ")
     }
+  })
+}
+
+test "a change that only reaches the journal succeeds with a warning, and is kept" with scenarios {
+  with_grid(() => {
+    main_host().edit_disk(disk => disk.max_file_size = 4095)
+    expect run_command("db delete --label c") == CommandResult {
+      stdout: "deleted 1 sample\n",
+      stderr: "soilgrid: this is saved in the journal, and the next change will finish copying it: "
+        + "db/grid.pages: it's too large\n",
+    }
+
+    main_host().edit_disk(disk => disk.max_file_size = 1 << 30)
+    expect run_command("db search --acidity 5.2..").stdout == "{header}b,5.2,35,12,20\n"
+    expect_output("db check", "no damage found\n")
+
+    // Even a change that finds nothing to do finishes the copy.
+    expect_output("db delete --label c", "deleted 0 samples\n")
+    expect read_file_bytes("db/grid.journal") is none
+    expect run_command("db search --acidity 5.2..").stdout == "{header}b,5.2,35,12,20\n"
+  })
+}
+
+test "searches run side by side, and a change waits for them" with scenarios {
+  with_grid(() => {
+    reader = io.lock("db/", shared: true)
+    expect run_command("db search --label c").stdout == "{header}c,6.1,55,30,40\n"
+    writer = start_command("db delete --label c")
+    expect writer.wait_for_exit(1m) is none
+    _ = take reader
+    expect writer.wait_for_exit(1m) == 0
   })
 }
 
