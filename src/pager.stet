@@ -26,6 +26,7 @@ pub program_only type Pager {
   lock: io.Lock,
   file: io.File?,
   journal: Journal,
+  found_journal: Bool,
   space: Space,
 }
 
@@ -39,7 +40,8 @@ fn attach(folder: Path, access: Access) -> Pager {
   lock = io.lock("{folder}/", shared: access is :reading)
   file = some(io.open(pages_path(folder))) catch io.Error { reason: :missing, .. } { none }
   journal = journal.load(journal_path(folder))
-  Pager { folder, lock, file, journal, space: Space { page_count: root + 1 } }
+  found_journal = not journal.pages.is_empty()
+  Pager { folder, lock, file, journal, found_journal, space: Space { page_count: root + 1 } }
 }
 
 fn Pager.is_blank(self) -> Bool { @file is none and @journal.pages.is_empty() }
@@ -154,6 +156,7 @@ pub type Committed = in_place | only_in_journal(io.Error)
 
 pub fn Pager.commit(take self) -> Committed {
   claim before io.File.write_at(_, _, _) { Journal.save returned _ }
+  claim before io.File.resize(_, _) { Journal.save returned _ }
   claim before io.remove(_, _) { io.File.sync returned _ }
 
   if @journal.pages.is_empty() { return :in_place }
@@ -164,10 +167,19 @@ pub fn Pager.commit(take self) -> Committed {
 
 fn Pager.copy_journal_to_pages(self) {
   file = io.open_to_write(pages_path(@folder))
+  if @found_journal { @cut_journaled_tail(file) }
   for number, page in @journal.pages { file.write_at(Int(number) * page_size, page.encode(number)) }
   file.sync()
 
   // If a power cut brings the journal back, it only repeats what the pages say. They don't change
   // again until another journal has replaced it.
   io.remove(journal_path(@folder), durable: false)
+}
+
+// If the last run's sync failed, the space that it added to the file may never reach the disk, even
+// if it's written and synced again. It has to be cut off first. The journal has all of its pages.
+fn Pager.cut_journaled_tail(self, file: io.File) {
+  var kept_count = @space.page_count
+  while kept_count > 0 and @journal.pages.has(kept_count - 1) { kept_count -= 1 }
+  file.resize(min(file.size(), Int(kept_count) * page_size))
 }

@@ -76,9 +76,48 @@ test "a change that only reached the journal is read, and the next change keeps 
   expect third.read(record) == filler(7) and third.read(root) == filler(9)
 }
 
+test "finishing a journal is as safe from a power cut as any other change" {
+  create_with(filler(5))
+  var first = open("db", :writing)
+  kept = first.allocate()
+  first.write(kept, filler(7))
+  expect first.commit() is :in_place
+
+  var second = open("db", :writing)
+  second.write(root, filler(9000))
+  Fs.denied = ["db/grid.pages"]
+  expect second.commit() is :only_in_journal(_)
+
+  Fs.denied = []
+  Disk.power_loss_after = each(0..16)
+  { _ = open("db", :writing).commit() } catch _ {}
+  Disk.restart(each(0..10))
+  third = open("db", :reading)
+  expect third.read(root) == filler(9000) and third.read(kept) == filler(7)
+}
+
 test "a chain that loops, or a record of the wrong kind, is damage" {
   var pager = create("db")
   expect pager.load<Space>(root) fails Damaged { .. }
   pager.put_page(root, Page { body: [], next: root })
   expect pager.read(root) fails Damaged { .. }
+}
+
+test "pages that were added before a failed sync survive the next change and a power cut" {
+  create_with(filler(5))
+  Fs.syncs_before_failure = each(0..4)
+  is_confirmed = {
+    var pager = open("db", :writing)
+    pager.write(root, filler(9000))
+    _ = pager.commit()
+    true
+  } catch _ {
+    false
+  }
+
+  Fs.syncs_before_failure = none
+  expect open("db", :writing).commit() is :in_place
+  Disk.restart(each(0..10))
+  found = open("db", :reading).read(root)
+  expect found == filler(9000) or (found == filler(5) and not is_confirmed)
 }
