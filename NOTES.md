@@ -14,6 +14,10 @@
   20 seconds for 40,000. Three million tightly correlated samples, with such ties at the ends of
   their scales, hadn't imported after 40 seconds and 2.6 GB. A larger `--capacity` needs fewer lines.
   The cure would be overflow pages, or a directory of two levels.
+- **Is a file that's out of date as a whole damaged?** It can't be told from a restored backup, so
+  it isn't. Page 0 says which version of each other page is current. If page 0 and every changed
+  page that a search reads are all from one earlier moment, the search answers as of that moment.
+  `check` reads every page, so it finds any that's from another.
 
 ## Rules that must always hold
 1. A search gives me every sample in my ranges, once, and no other.
@@ -24,7 +28,8 @@
 4. Splitting and merging buckets never loses, repeats or alters a sample.
 5. Every dividing line is at a value that a stored sample had when the line was drawn.
 6. A search reads only the buckets whose blocks touch my ranges, and tells me which it read.
-7. A damaged file is reported, and never gives me a wrong answer.
+7. A damaged file is reported, and never gives me a wrong answer. That includes a sound page or
+   journal that's out of date, as a lost write or a copy taken during a change would leave.
 
 ## Other rules
 - pH is from 0 to 14, clay is from 0 to 100, and nothing is negative. A third decimal place is
@@ -41,6 +46,9 @@
 - If a deletion has a merge refused, and leaves at most a quarter of the most samples that the grid
   has held since it was last drawn, the grid is drawn afresh from those that are left.
 - The page file never shrinks. Freed pages are blanked, and used again.
+- A grid file from before pages had stamps is read as it is, and each page gets its stamp when it's
+  next written. Until then, an older copy of that page isn't noticed. Once a grid file has been
+  changed, a build from before stamps refuses it as damaged.
 - A change waits for other commands on the same folder. Searches run side by side.
 - If a change reaches the journal but not the pages, as on a full disk, it succeeds with a warning.
   If a command fails or is killed without confirming, it's safe to run it again.

@@ -49,7 +49,7 @@ A million samples import in about a second, using 190 MB of memory, and take 46 
 | scale, layout, directory | Lines cut each scale into intervals. The paged directory maps each cell to a bucket, and grows at its end. |
 | block, bucket, divide | A bucket covers one block of cells. A full one separates its cells, or if it has only one, draws a line at its samples' median. |
 | grid, removal, audit | Inserting, searching, deleting, merging and checking. |
-| page, journal, pager | `grid.pages` has checksummed 4 KB pages. A change is saved whole in `grid.journal`, and then copied to them. |
+| page, journal, pager | `grid.pages` has checksummed 4 KB pages, and a stamp for each that says which version of it is current. A change is saved whole in `grid.journal`, and then copied to them. |
 | main, arguments, sample, range, sheet, report | The command, and its input and output. |
 
 After a crash, `grid.journal` may be left in the folder. It's part of the data, so don't remove it.

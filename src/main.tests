@@ -147,18 +147,56 @@ test "show prints the counts and the lines" with scenarios {
 test "damage to any page is reported, and gives no answer" with scenarios {
   with_grid(() => {
     expect_output("db check", "no damage found\n")
-    var pages = read_file_bytes("db/grid.pages") else panic("the grid was created")
+    var pages = stored_pages()
     number = each(0..pages.size / page.page_size)
     at = number * page.page_size + 20
     is_cut = each(true, false)
     if is_cut { pages.truncate(at) } else { pages[at] ^= 1 }
     write_file("db/grid.pages", pages)
-    for command in ["db check", "db search"] {
-      result = run_command(command)
-      expect result.exit_code == 3 and result.stdout == ""
-      expect result.stderr.starts_with("soilgrid: db is damaged: page ")
+    for command in ["db check", "db search"] { expect_refusal_as_damaged(command) }
+  })
+}
+
+// What the first release wrote for `with_grid`'s samples. Its pages have no stamps.
+const unstamped_pages: [u8] = embed "golden/unstamped.pages"
+
+fn stored_pages() -> List<u8> {
+  read_file_bytes("db/grid.pages") else panic("the grid was created")
+}
+
+test "a grid file from before there were stamps can be read and changed" with scenarios {
+  with_grid(() => {
+    write_file("db/grid.pages", unstamped_pages)
+    expect_output("db check", "no damage found\n")
+    expect_output("db delete --label c", "deleted 1 sample\n")
+    expect_output("db check", "no damage found\n")
+    expect run_command("db search").stdout == "{header}a,4.5,20,3.5,20\nb,5.2,35,12,20\n"
+  })
+}
+
+test "a sound page that's out of date is reported, and gives no answer" with scenarios {
+  with_more_to_import(() => {
+    if each(true, false) { write_file("db/grid.pages", unstamped_pages) }
+    earlier = stored_pages().chunks(page.page_size).map(image => copy image)
+    _ = run_command(each(Change.all).command)
+    later = stored_pages().chunks(page.page_size).map(image => copy image)
+    for number, image in earlier {
+      if image == later[number] { continue }
+      var mixed = copy later
+      mixed[number] = image
+      write_file("db/grid.pages", mixed.join([]))
+      expect_refusal_as_damaged("db check")
+
+      // A search doesn't read the free pages, which are blank.
+      if later[number].load_le16(8) > 0 { expect_refusal_as_damaged("db search") }
     }
   })
+}
+
+fn expect_refusal_as_damaged(command: Str) {
+  result = run_command(command)
+  expect result.exit_code == 3 and result.stdout == ""
+  expect result.stderr.starts_with("soilgrid: db is damaged: page ")
 }
 
 test "a change that only reaches the journal succeeds with a warning, and is kept" with scenarios {

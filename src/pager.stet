@@ -1,17 +1,41 @@
 // Keeps records of any length in a file of pages, and changes them all at once or not at all.
 //
-// A record is a chain of pages, and is known by its first. Page 0 says which pages are in use.
+// A record is a chain of pages, and is known by its first. The record at page 0 says which pages
+// are in use, and which version of each is the current one.
 import bytes { Bytes }
+import crc
 import io
 import ./journal { Journal }
-import ./page { Damaged, Page, PageNumber, max_body_size, page_size }
+import ./page { Damaged, Page, PageNumber, Stamp, max_body_size, no_stamp, page_size }
 
 // The free pages are chained through `next`, as a record's are.
-data Space { page_count: PageNumber, first_free: PageNumber = 0 }
+//
+// `stamps` has four bytes for each page. It comes last, so that the other fields are all in page 0.
+// The pages that it runs on to have no stamps, and `stamps_checksum` covers them instead.
+data Space {
+  page_count: PageNumber,
+  first_free: PageNumber = 0,
+  commit_count: Size = 0,
+  stamps_checksum: u32 = 0,
+  stamps: List<u8> = [],
+}
 
 Space is Bytes { is_saved = true }
 
 const space_page: PageNumber = 0
+const stamp_size = 4
+
+// The most that a Space takes besides its stamps.
+const max_fields_size = 64
+
+fn Space.stamp_of(self, number: PageNumber) -> Stamp {
+  @stamps.le32(Int(number) * stamp_size) else no_stamp
+}
+
+fn Space.set_stamp(edit self, number: PageNumber, stamp: Stamp) {
+  @stamps.grow_to(Int(@page_count) * stamp_size, 0)
+  @stamps.store_le32(Int(number) * stamp_size, stamp)
+}
 
 // The record that's there from the start, where the caller says where its others are.
 pub const root: PageNumber = 1
@@ -51,7 +75,7 @@ pub fn create(folder: Path) -> Pager {
   io.make_folders(folder)
   var pager = attach(folder, :writing)
   if not pager.is_blank() { fail Presence.exists }
-  pager.put_space()
+  pager.put_page(space_page, Page { body: [] })
   pager.put_page(root, Page { body: [] })
   pager
 }
@@ -60,22 +84,54 @@ pub fn open(folder: Path, access: Access) -> Pager {
   if not io.exists(folder) { fail Presence.missing }
   var pager = attach(folder, access)
   if pager.is_blank() { fail Presence.missing }
-  pager.space = pager.load<Space>(space_page)
+  pager.load_space()
+  if pager.found_journal { pager.check_journal_is_current() }
+  if pager.file_size() > Int(pager.space.page_count) * page_size {
+    fail Damaged { what: "page 0 doesn't count all the pages that there are" }
+  }
+
   pager
+}
+
+fn Pager.file_size(self) -> Int {
+  if @file is some(file) { file.size() } else { 0 }
+}
+
+fn Pager.load_space(edit self) {
+  // Until the page count is known, a chain may go one past the pages that there are.
+  @space = Space { page_count: PageNumber(@file_size() / page_size + @journal.pages.size + 1) }
+  space = @load<Space>(space_page)
+  if space.stamps_checksum != crc.crc32c(0, space.stamps) {
+    fail Damaged { what: "page 0 doesn't match the pages that continue it" }
+  }
+
+  @space = space
+}
+
+// A journal from an earlier change would hide the later ones.
+fn Pager.check_journal_is_current(edit self) {
+  journal = replace(edit @journal, Journal {})
+  space = replace(edit @space, Space { page_count: 0 })
+
+  // The journal is there to mend pages that a crash left half written.
+  @load_space() catch Damaged(_) {}
+  if @space.commit_count > space.commit_count {
+    fail Damaged { what: "the journal is older than the pages" }
+  }
+
+  (@journal, @space) = (journal, space)
 }
 
 fn Pager.page(self, number: PageNumber) -> Page {
   if @journal.pages.get(number) is some(page) { return page }
   if @file is some(file) and file.read_exact(Int(number) * page_size, page_size) is some(image) {
-    return page.decode(number, image)
+    return page.decode(number, @space.stamp_of(number), image)
   }
 
   fail Damaged { what: "page {number} is missing" }
 }
 
 fn Pager.put_page(edit self, number: PageNumber, take page: Page) { @journal.pages[number] = page }
-
-fn Pager.put_space(edit self) { @put_page(space_page, Page { body: bytes.encode(@space) }) }
 
 // Calls `visit` with each page of a chain.
 fn Pager.follow(self, first: PageNumber, visit: fn(PageNumber, Page)) {
@@ -116,7 +172,6 @@ pub fn Pager.allocate(edit self) -> PageNumber {
     @space.first_free = @page(number).next
   }
 
-  @put_space()
   @put_page(number, Page { body: [] })
   number
 }
@@ -126,8 +181,6 @@ pub fn Pager.free(edit self, record: PageNumber) {
     @put_page(number, Page { body: [], next: @space.first_free })
     @space.first_free = number
   }
-
-  @put_space()
 }
 
 pub fn Pager.write(edit self, record: PageNumber, contents: [u8]) {
@@ -160,15 +213,45 @@ pub fn Pager.commit(take self) -> Committed {
   claim before io.remove(_, _) { io.File.sync returned _ }
 
   if @journal.pages.is_empty() { return :in_place }
+  @put_space()
   @journal.save(journal_path(@folder))
   @copy_journal_to_pages() catch e { return :only_in_journal(e) }
   :in_place
 }
 
+// Stamps the changed pages, and adds the space record to them. It can't use `write`, since each
+// page that the record takes changes what it says.
+fn Pager.put_space(edit self) {
+  var chain = @pages_of(space_page)
+  while chain.size * max_body_size < max_fields_size + Int(@space.page_count) * stamp_size {
+    chain.push(@allocate())
+  }
+
+  for number, page in @journal.pages { @space.set_stamp(number, page.stamp()) }
+  for number in chain { @space.set_stamp(number, no_stamp) }
+  @space.stamps_checksum = crc.crc32c(0, @space.stamps)
+  @space.commit_count += 1
+
+  contents = bytes.encode(@space)
+  var rest = contents[..]
+  for at, number in chain {
+    body = rest.first_items(max_body_size)
+    @put_page(number, Page { body, next: chain.get(at + 1) else 0 })
+    rest = rest[body.size..]
+  }
+
+  if not rest.is_empty() {
+    panic("the space record's other fields fit in `max_fields_size`")
+  }
+}
+
 fn Pager.copy_journal_to_pages(self) {
   file = io.open_to_write(pages_path(@folder))
   if @found_journal { @cut_journaled_tail(file) }
-  for number, page in @journal.pages { file.write_at(Int(number) * page_size, page.encode(number)) }
+  for number, page in @journal.pages {
+    file.write_at(Int(number) * page_size, page.encode(number, @space.stamp_of(number)))
+  }
+
   file.sync()
 
   // If a power cut brings the journal back, it only repeats what the pages say. They don't change

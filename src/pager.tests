@@ -121,3 +121,76 @@ test "pages that were added before a failed sync survive the next change and a p
   found = open("db", :reading).read(root)
   expect found == filler(9000) or (found == filler(5) and not is_confirmed)
 }
+
+fn image_of(file: [u8], number: Int) -> [u8] { file[number * page_size..][..page_size] }
+
+fn put_back(earlier: [u8], number: Int) {
+  io.open_to_write("db/grid.pages").write_at(number * page_size, image_of(earlier, number))
+}
+
+fn change(record: PageNumber, contents: [u8]) {
+  var pager = open("db", :writing)
+  pager.write(record, contents)
+  expect pager.commit() is :in_place
+}
+
+test "any mix of a record's old and new pages is damage" {
+  create_with(filler(9000))
+  earlier = io.read("db/grid.pages")
+  change(root, filler(9001))
+  old_pages = [0, 1, 2, 3].filter(_ => each(true, false))
+  for number in old_pages { put_back(earlier, number) }
+  match old_pages.size {
+    0 => expect open("db", :reading).read(root) == filler(9001)
+    4 => expect open("db", :reading).read(root) == filler(9000)
+    else => expect open("db", :reading).read(root) fails Damaged { .. }
+  }
+}
+
+test "stamps run on past page 0, and an old page of them is damage" {
+  var pager = create("db")
+  records = List.filled_by(2100, _ => pager.allocate())
+  expect pager.commit() is :in_place
+  earlier = io.read("db/grid.pages")
+
+  pager = open("db", :writing)
+  chain = pager.pages_of(space_page)
+  for at in [0, 1500, 2099] { pager.write(records[at], filler(9)) }
+  expect pager.commit() is :in_place and chain.size == 3
+  expect open("db", :reading).is_accounted_for([root] + records)
+
+  put_back(earlier, each(chain))
+  expect open("db", :reading) fails Damaged { .. }
+}
+
+test "the space record's other fields fit the room that's left for them" {
+  most = u32.max_value()
+  space = Space {
+    page_count: most,
+    first_free: most,
+    commit_count: 1 << 56,
+    stamps_checksum: most,
+    stamps: [0],
+  }
+
+  // A longer list of stamps takes up to 9 more bytes for its size.
+  expect bytes.encode(space).size + 9 <= max_fields_size
+}
+
+test "a journal that comes back is harmless, unless a later change was made" {
+  create_with(filler(5))
+  var pager = open("db", :writing)
+  pager.write(root, filler(6))
+  Fs.denied = ["db/grid.pages"]
+  expect pager.commit() is :only_in_journal(_)
+  Fs.denied = []
+  earlier = io.read("db/grid.journal")
+
+  open("db", :writing).copy_journal_to_pages()
+  io.save("db/grid.journal", earlier)
+  expect open("db", :reading).read(root) == filler(6)
+
+  change(root, filler(7))
+  io.save("db/grid.journal", earlier)
+  expect open("db", :reading) fails Damaged { what: "the journal is older than the pages" }
+}
