@@ -1,7 +1,7 @@
 // A bucket, and the rules for when buckets split and merge.
 import bytes { Bytes }
 import ./block { Block, Line }
-import ./sample { Sample }
+import ./sample { Point, Sample }
 
 // How many samples a bucket holds before it splits.
 pub type Capacity = Int where 1 <= it
@@ -23,6 +23,7 @@ pub fn Bucket.empty(block: Block) -> Bucket { Bucket { block, samples: Set() } }
 // Returns false if the bucket already had this sample.
 pub fn Bucket.add(edit self, take sample: Sample) -> Bool {
   require @block.contains(sample.point)
+  claim @block == old @block
   claim result == not (old @samples).has(old sample)
   claim every each: Sample {
     @samples.has(each) == ((old @samples).has(each) or each == old sample)
@@ -46,6 +47,7 @@ pub fn Bucket.matching(self, query: Query) -> Set<Sample> {
 
 // Returns how many samples it removed.
 pub fn Bucket.remove(edit self, query: Query) -> Int {
+  claim @block == old @block and result == old @samples.size - @samples.size
   claim every sample: Sample {
     @samples.has(sample) == ((old @samples).has(sample) and not query.matches(sample))
   }
@@ -63,6 +65,13 @@ pub fn Bucket.split(self, line: Line) -> (Bucket, Bucket) {
   claim every sample: Sample {
     @samples.has(sample) == (result.0.samples.has(sample) or result.1.samples.has(sample))
       and not (result.0.samples.has(sample) and result.1.samples.has(sample))
+  }
+
+  // The halves' blocks are the parts of this one on each side of the line.
+  claim every point: Point {
+    result.0.block.contains(point) == (@block.contains(point) and point[line.axis] < line.value)
+      and result.1.block.contains(point)
+        == (@block.contains(point) and point[line.axis] >= line.value)
   }
 
   (lower, upper) = @block.split(line)

@@ -14,12 +14,19 @@ const max_cells_per_bucket = 64
 
 // The bucket has to have two samples with different measurements.
 pub fn choose(bucket: Bucket, layout: Layout, bucket_count: Int) -> Division {
+  // A new line is at a value that one of the bucket's samples has, and has another below it.
+  claim if result is :draw(line) {
+    (any sample in bucket.samples { sample.point[line.axis] == line.value })
+      and (any sample in bucket.samples { sample.point[line.axis] < line.value })
+  }
+
+  // Otherwise the line is there already.
+  claim if result is :separate_cells(line) { layout.has_line(line) }
+
   columns = List
-    .filled_by(axis_count, axis => Column {
-      axis,
-      values: bucket.samples.map(sample => sample.point[axis]).sorted(),
-    })
+    .filled_by(axis_count, axis => Column.of(bucket, axis))
     .filter(column => column.spread() > 0)
+  prove every column in columns { column.is_from(bucket) }
 
   if old_line(columns, bucket, layout) is some(line) { return :separate_cells(line) }
   if line_around_samples(bucket, layout) is some(line) { return :separate_cells(line) }
@@ -27,11 +34,24 @@ pub fn choose(bucket: Bucket, layout: Layout, bucket_count: Int) -> Division {
   is_crowded = layout.cell_count > max_cells_per_bucket * bucket_count
   column = columns.min_by(column => column.cost_of_new_line(layout, is_crowded))
     else panic("a bucket that's divided has two different points")
+  prove column.is_from(bucket)
   :draw(Line { axis: column.axis, value: median_line(column.values) })
 }
 
 // A bucket's values of one measurement, in order.
 data Column { axis: Axis, values: List<Value> }
+
+spec fn Column.is_from(self, bucket: Bucket) -> Bool {
+  every value in @values {
+    any sample in bucket.samples { sample.point[@axis] == value }
+  }
+}
+
+fn Column.of(bucket: Bucket, axis: Axis) -> Column {
+  claim result.is_from(bucket)
+
+  Column { axis, values: bucket.samples.map(sample => sample.point[axis]).sorted() }
+}
 
 fn Column.spread(self) -> Int { @values[@values.size - 1] - @values[0] }
 
@@ -45,8 +65,12 @@ fn smaller_side(values: [Value], line: Value) -> Int {
 // third of them on each side is even enough. Among those, it cuts across the block's longest side,
 // as a share of that scale's intervals, so that no measurement is favored.
 fn old_line(columns: [Column], bucket: Bucket, layout: Layout) -> Line? {
+  claim if result is some(line) { layout.has_line(line) }
+
   var best: Line? = none, best_score = (0, 0.0)
   for column in columns {
+    invariant if best is some(line) { layout.has_line(line) }
+
     Column { axis, values } = column
     scale = layout.scales[axis]
     between = scale.lines_within(values[0], values[values.size - 1])
@@ -66,6 +90,8 @@ fn old_line(columns: [Column], bucket: Bucket, layout: Layout) -> Line? {
 // that cuts some of those off, so that a search of them won't read the full bucket. It's none once
 // the bucket has only that cell.
 fn line_around_samples(bucket: Bucket, layout: Layout) -> Line? {
+  claim if result is some(line) { layout.has_line(line) }
+
   point = bucket.samples.key_at(0).point
   for axis, scale in layout.scales {
     below = scale.lines_within(bucket.block.low[axis], point[axis])

@@ -22,6 +22,7 @@ pub type Layout {
   pub readonly cell_count: Int,
   slabs: List<List<Slab>>,
 }
+  claim @scales.size == axis_count
 
 pub fn Layout.of(lines: [Line]) -> Layout {
   var layout = Layout {

@@ -30,6 +30,7 @@ pub fn Scale.divide(edit self, value: Value) -> Int {
 // The lines that have some of the range on each side.
 pub fn Scale.lines_within(self, low: Value, high: Value) -> [Value] {
   require low <= high
+  claim every line in result { @starts[@interval_of(line)] == line }
 
   @starts[@interval_of(low) + 1..@interval_of(high) + 1]
 }
