@@ -36,6 +36,10 @@ pub fn Layout.of(lines: [Line]) -> Layout {
   layout
 }
 
+pub spec fn Layout.has_cell(self, cell: Cell) -> Bool {
+  every axis in 0..axis_count { 0 <= cell[axis] < @scales[axis].starts.size }
+}
+
 pub fn Layout.interval_count(self, axis: Axis) -> Int { @scales[axis].starts.size }
 
 pub fn Layout.has_line(self, line: Line) -> Bool {
@@ -76,6 +80,8 @@ pub fn Layout.address(self, cell: Cell) -> Int {
 }
 
 pub fn Layout.cell_of(self, point: Point) -> Cell {
+  claim every axis in 0..axis_count { result[axis] == @scales[axis].interval_of(point[axis]) }
+
   var cell = [0; axis_count]
   for axis in 0..axis_count { cell[axis] = @scales[axis].interval_of(point[axis]) }
   cell
@@ -83,6 +89,9 @@ pub fn Layout.cell_of(self, point: Point) -> Cell {
 
 // The lowest point of a cell.
 pub fn Layout.corner_of(self, cell: Cell) -> Point {
+  proved require @has_cell(cell)
+  claim @cell_of(result) == cell
+
   var point: Point = [0; axis_count]
   for axis in 0..axis_count { point[axis] = @scales[axis].starts[cell[axis]] }
   point
@@ -90,15 +99,39 @@ pub fn Layout.corner_of(self, cell: Cell) -> Point {
 
 // Every cell that has a point of the block.
 pub fn Layout.cells_of(self, block: Block) -> Cells {
+  claim every cell: Cell {
+    result.has(cell) == is_between(@cell_of(block.low), cell, @cell_of(block.high))
+  }
+
   first = @cell_of(block.low)
   Cells { first, last: @cell_of(block.high), upcoming: first }
 }
 
+pub spec fn is_between(first: Cell, cell: Cell, last: Cell) -> Bool {
+  every axis in 0..axis_count { first[axis] <= cell[axis] <= last[axis] }
+}
+
 pub type Cells { first: Cell, last: Cell, upcoming: Cell? }
+  claim if @upcoming is some(cell) { is_between(@first, cell, @last) }
+
+// Whether this cell is still to come.
+pub spec fn Cells.has(self, cell: Cell) -> Bool {
+  next = @upcoming else return false
+  is_between(@first, cell, @last)
+    and (next[3], next[2], next[1], next[0]) <= (cell[3], cell[2], cell[1], cell[0])
+}
 
 pub Cells is Iterator {
   // It counts as an odometer does.
   fn next(edit self) -> Cell? {
+    // Each cell comes once, and none is skipped.
+    claim every cell: Cell { (old self).has(cell) == (result == cell or @has(cell)) }
+    claim if result is some(cell) {
+      not @has(cell)
+    } else {
+      every cell: Cell { not @has(cell) }
+    }
+
     current = try @upcoming.take()
     var following = current
     for axis in 0..axis_count {
