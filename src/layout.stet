@@ -3,6 +3,8 @@
 // The directory is an extendible array. A new line adds one slab of cells at its end, for every
 // combination of the new interval with the other scales' intervals, and no older cell moves. So a
 // cell is in the newest of its four intervals' slabs.
+part addresses
+
 import ./block { Block, Line }
 import ./sample { Axis, Point, axis_count }
 import ./scale { Scale }
@@ -22,7 +24,10 @@ pub type Layout {
   pub readonly cell_count: Int,
   slabs: List<List<Slab>>,
 }
-  claim @scales.size == axis_count
+  claim @cell_count > 0 and @scales.size == axis_count and @slabs.size == axis_count
+  claim every axis in 0..axis_count { @slabs[axis].size == @scales[axis].starts.size }
+  claim every axis in 0..axis_count { are_ranked(@slabs[axis], @cell_count) }
+  claim gives_each_cell_its_own_address(@slabs, @cell_count)
 
 pub fn Layout.of(lines: [Line]) -> Layout {
   var layout = Layout {
@@ -40,6 +45,33 @@ pub spec fn Layout.has_cell(self, cell: Cell) -> Bool {
   every axis in 0..axis_count { 0 <= cell[axis] < @scales[axis].starts.size }
 }
 
+// What `cell_of` and `address` work out.
+pub spec fn Layout.cell_at(self, point: Point) -> Cell {
+  claim @has_cell(result)
+
+  [
+    @scales[0].interval_of(point[0]),
+    @scales[1].interval_of(point[1]),
+    @scales[2].interval_of(point[2]),
+    @scales[3].interval_of(point[3]),
+  ]
+}
+
+pub spec fn Layout.address_of(self, cell: Cell) -> Int {
+  opaque
+  address_in(@slabs, cell)
+}
+
+// Every cell has a place in the directory, which it shares with no other.
+pub proof fn cells_have_their_own_addresses(layout: Layout, a: Cell, b: Cell) {
+  require layout.has_cell(a), layout.has_cell(b)
+  claim 0 <= layout.address_of(a) < layout.cell_count
+  claim (layout.address_of(a) == layout.address_of(b)) == (a == b)
+
+  unfold gives_each_cell_its_own_address(layout.slabs, layout.cell_count)
+  prove is_cell(layout.slabs, a) and is_cell(layout.slabs, b)
+}
+
 pub fn Layout.interval_count(self, axis: Axis) -> Int { @scales[axis].starts.size }
 
 pub fn Layout.has_line(self, line: Line) -> Bool {
@@ -47,9 +79,31 @@ pub fn Layout.has_line(self, line: Line) -> Bool {
   scale.starts[scale.interval_of(line.value)] == line.value
 }
 
+// The cell that has this one's old address, just after the line has been drawn.
+pub spec fn Layout.kept_half(self, cell: Cell, line: Line) -> Cell {
+  var half = cell
+  interval = @scales[line.axis].interval_of(line.value)
+  if cell[line.axis] == interval { half[line.axis] = interval - 1 }
+  half
+}
+
 pub fn Layout.draw(edit self, line: Line) {
+  claim @has_line(line) and line.value > 0
+
+  // A cell that the line cuts leaves its address to its lower half. No other cell moves.
+  claim every point: Point {
+    @address_of(@kept_half(@cell_at(point), line))
+      == (old self).address_of((old self).cell_at(point))
+  }
+
   var strides = [0; axis_count], slab_size = 1
   for axis in 0..axis_count {
+    invariant slab_size == product(@slabs, line.axis, axis) and slab_size > 0
+    invariant every other in 0..axis_count {
+      strides[other]
+        == if other == line.axis or other >= axis { 0 } else { product(@slabs, line.axis, other) }
+    }
+
     if axis == line.axis { continue }
     strides[axis] = slab_size
     slab_size *= @interval_count(axis)
@@ -62,9 +116,23 @@ pub fn Layout.draw(edit self, line: Line) {
   @slabs[line.axis].insert(interval, slab)
   @cell_count += slab_size
   @lines.push(line)
+  prove slab_size == product(old @slabs, line.axis, axis_count) and slab_size > 0
+  prove is_extended(old @slabs, @slabs, line.axis, interval, slab)
+  proof extension_keeps_addresses_apart(old @slabs, @slabs, line.axis, interval, slab)
+  prove @scales[line.axis].interval_of(line.value) == interval
+  prove every point: Point {
+    @address_of(@kept_half(@cell_at(point), line))
+      == (old self).address_of((old self).cell_at(point))
+  } by {
+    half = @kept_half(@cell_at(point), line)
+    prove former(half, line.axis, interval) == (old self).cell_at(point) by { cases line.axis }
+    older_cell_stays(old @slabs, @slabs, line.axis, interval, slab, half)
+  }
 }
 
 pub fn Layout.address(self, cell: Cell) -> Int {
+  claim @has_cell(cell) and result == @address_of(cell)
+
   var newest = 0
   for axis in 1..axis_count {
     if @slabs[axis][cell[axis]].start > @slabs[newest][cell[newest]].start { newest = axis }
@@ -80,7 +148,7 @@ pub fn Layout.address(self, cell: Cell) -> Int {
 }
 
 pub fn Layout.cell_of(self, point: Point) -> Cell {
-  claim every axis in 0..axis_count { result[axis] == @scales[axis].interval_of(point[axis]) }
+  claim result == @cell_at(point)
 
   var cell = [0; axis_count]
   for axis in 0..axis_count { cell[axis] = @scales[axis].interval_of(point[axis]) }
@@ -90,7 +158,7 @@ pub fn Layout.cell_of(self, point: Point) -> Cell {
 // The lowest point of a cell.
 pub fn Layout.corner_of(self, cell: Cell) -> Point {
   proved require @has_cell(cell)
-  claim @cell_of(result) == cell
+  claim @cell_at(result) == cell
 
   var point: Point = [0; axis_count]
   for axis in 0..axis_count { point[axis] = @scales[axis].starts[cell[axis]] }
@@ -100,7 +168,7 @@ pub fn Layout.corner_of(self, cell: Cell) -> Point {
 // Every cell that has a point of the block.
 pub fn Layout.cells_of(self, block: Block) -> Cells {
   claim every cell: Cell {
-    result.has(cell) == is_between(@cell_of(block.low), cell, @cell_of(block.high))
+    result.has(cell) == is_between(@cell_at(block.low), cell, @cell_at(block.high))
   }
 
   first = @cell_of(block.low)

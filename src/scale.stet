@@ -21,6 +21,10 @@ pub fn Scale.interval_of(self, value: Value) -> Int {
 pub fn Scale.divide(edit self, value: Value) -> Int {
   require @starts[@interval_of(value)] != value
   claim 0 < result < @starts.size and @starts[result] == value
+  claim @starts == (old @starts)[..result] + [value] + (old @starts)[result..]
+  claim every other: Value {
+    @interval_of(other) == (old self).interval_of(other) + if other >= value { 1 } else { 0 }
+  }
 
   interval = @interval_of(value) + 1
   @starts.insert(interval, value)
