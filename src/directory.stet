@@ -20,8 +20,52 @@ pub type Directory { pub readonly layout: Layout, pages: List<DirectoryPage> }
 // What it takes to open the directory again.
 pub data Outline { lines: List<Line>, pages: List<PageNumber> }
 
+// A proof can't know what's on disk. So the claims here are about any records that the pager might
+// hold, and apply if its answers agree with them.
+pub spec data Records { contents: SpecMap<PageNumber, List<u8>> }
+
+pub spec fn pager_holds(records: Records) -> Bool {
+  every Pager.read(_, number) returned contents { records.contents.get(number) == contents }
+}
+
+spec fn DirectoryPage.entry(self, records: Records, slot: Int) -> BucketId {
+  entries = if @entries.is_empty() { records.contents.get(@number) else [] } else { @entries }
+  if 0 <= slot and slot * entry_size + entry_size <= entries.size {
+    entries.load_le32(slot * entry_size)
+  } else {
+    0
+  }
+}
+
+spec fn entry_at(pages: [DirectoryPage], records: Records, address: Int) -> BucketId {
+  opaque
+  page = pages.get(address / entries_per_page) else return 0
+  page.entry(records, address % entries_per_page)
+}
+
+pub spec fn Directory.owner_of_cell(self, records: Records, cell: Cell) -> BucketId {
+  entry_at(@pages, records, @layout.address_of(cell))
+}
+
+// The bucket that a point belongs to, whether or not its page has been read.
+pub spec fn Directory.owner(self, records: Records, point: Point) -> BucketId {
+  @owner_of_cell(records, @layout.cell_at(point))
+}
+
+pub spec fn Directory.is_same_as(self, other: Directory, records: Records) -> Bool {
+  identical(@layout, other.layout) and every address: Int {
+    entry_at(@pages, records, address) == entry_at(other.pages, records, address)
+  }
+}
+
 // A directory of one cell.
 pub fn create(edit pager: Pager, bucket: BucketId) -> Directory {
+  claim every records: Records {
+    if succeeds and pager_holds(records) {
+      every point: Point { result.owner(records, point) == bucket }
+    }
+  }
+
   var directory = Directory { layout: Layout.of([]), pages: [] }
   directory.make_room(edit pager)
   directory.assign(pager, block.everything, bucket)
@@ -46,13 +90,24 @@ pub fn Directory.save(self, edit pager: Pager) -> Outline {
 pub fn Directory.page_numbers(self) -> List<PageNumber> { @pages.map(page => page.number) }
 
 fn Directory.make_room(edit self, edit pager: Pager) {
+  claim every records: Records { @is_same_as(old self, records) }
+
   while @pages.size * entries_per_page < @layout.cell_count {
+    invariant every records: Records { @is_same_as(old self, records) }
+
     entries = List.filled(entries_size, u8(0))
     @pages.push(DirectoryPage { number: pager.allocate(), entries, is_changed: true })
   }
 }
 
 fn DirectoryPage.load(edit self, pager: Pager) {
+  claim if succeeds { not @entries.is_empty() }
+  claim every records: Records {
+    if succeeds and pager_holds(records) {
+      every slot: Int { @entry(records, slot) == (old self).entry(records, slot) }
+    }
+  }
+
   if not @entries.is_empty() { return }
   @entries = pager.read(@number)
   if @entries.size != entries_size {
@@ -61,6 +116,13 @@ fn DirectoryPage.load(edit self, pager: Pager) {
 }
 
 fn Directory.get(edit self, pager: Pager, cell: Cell) -> BucketId {
+  claim identical(@layout, old @layout)
+  claim every records: Records {
+    if succeeds and pager_holds(records) {
+      @is_same_as(old self, records) and result == @owner_of_cell(records, cell)
+    }
+  }
+
   address = @layout.address(cell)
   edit page = @pages[address / entries_per_page]
   page.load(pager)
@@ -68,27 +130,145 @@ fn Directory.get(edit self, pager: Pager, cell: Cell) -> BucketId {
 }
 
 fn Directory.set(edit self, pager: Pager, cell: Cell, bucket: BucketId) {
+  claim identical(@layout, old @layout)
+  claim every records: Records {
+    if succeeds and pager_holds(records) {
+      every other: Cell {
+        if @layout.has_cell(other) {
+          @owner_of_cell(records, other)
+            == if other == cell { bucket } else { (old self).owner_of_cell(records, other) }
+        }
+      }
+    }
+  }
+
   address = @layout.address(cell)
   edit page = @pages[address / entries_per_page]
   page.load(pager)
   page.entries.store_le32(address % entries_per_page * entry_size, bucket)
   page.is_changed = true
+  prove every other: Cell {
+    if @layout.has_cell(other) and other != cell {
+      0 <= @layout.address_of(other) and @layout.address_of(other) != address
+    }
+  } by {
+    layout.cells_have_their_own_addresses(@layout, cell, other)
+  }
+
+  prove every records: Records {
+    if pager_holds(records) {
+      every other: Int {
+        entry_at(@pages, records, other)
+          == if other == address { bucket } else { entry_at(old @pages, records, other) }
+      }
+    }
+  }
 }
 
 pub fn Directory.bucket_at(edit self, pager: Pager, point: Point) -> BucketId {
+  claim identical(@layout, old @layout)
+  claim every records: Records {
+    if succeeds and pager_holds(records) {
+      @is_same_as(old self, records) and result == @owner(records, point)
+    }
+  }
+
   @get(pager, @layout.cell_of(point))
 }
 
 // The buckets of all the cells that the block touches.
 pub fn Directory.buckets_in(edit self, pager: Pager, block: Block) -> Set<BucketId> {
+  claim identical(@layout, old @layout)
+
+  // It gives the bucket of every point in the block, and no other.
+  claim every records: Records {
+    if succeeds and pager_holds(records) {
+      @is_same_as(old self, records)
+        and (every point: Point {
+          if block.contains(point) { result.has(@owner(records, point)) }
+        })
+        and every id in result {
+          any point: Point { block.contains(point) and @owner(records, point) == id }
+        }
+    }
+  }
+
   var buckets = Set<BucketId>()
-  for cell in @layout.cells_of(block) { buckets.add(@get(pager, cell)) }
+  for cell in @layout.cells_of(block) {
+    invariant identical(@layout, old @layout)
+    invariant every other: Cell {
+      if _rest.has(other) { @layout.touches(block, other) }
+    }
+
+    invariant every records: Records {
+      if pager_holds(records) {
+        @is_same_as(old self, records)
+          and (every other: Cell {
+            if @layout.touches(block, other) and not _rest.has(other) {
+              buckets.has((old self).owner_of_cell(records, other))
+            }
+          })
+          and every id in buckets {
+            any point: Point {
+              block.contains(point) and (old self).owner(records, point) == id
+            }
+          }
+      }
+    }
+
+    spec inside = @layout.point_in(cell, block)
+    prove block.contains(inside) and @layout.cell_at(inside) == cell
+    buckets.add(@get(pager, cell))
+  }
+
+  prove every point: Point {
+    if block.contains(point) { @layout.touches(block, @layout.cell_at(point)) }
+  } by {
+    layout.block_touches_its_cells(@layout, block, point)
+  }
+
   buckets
 }
 
 // Gives all the cells of a block to one bucket.
 pub fn Directory.assign(edit self, pager: Pager, block: Block, bucket: BucketId) {
-  for cell in @layout.cells_of(block) { @set(pager, cell, bucket) }
+  claim identical(@layout, old @layout)
+  claim every records: Records {
+    if succeeds and pager_holds(records) {
+      every point: Point {
+        @owner(records, point)
+          == if @layout.touches(block, @layout.cell_at(point)) {
+            bucket
+          } else {
+            (old self).owner(records, point)
+          }
+      }
+    }
+  }
+
+  for cell in @layout.cells_of(block) {
+    invariant identical(@layout, old @layout)
+    invariant every other: Cell {
+      if _rest.has(other) { @layout.touches(block, other) }
+    }
+
+    invariant every records: Records {
+      if pager_holds(records) {
+        every other: Cell {
+          if @layout.has_cell(other) {
+            @owner_of_cell(records, other)
+              == if @layout.touches(block, other) and not _rest.has(other) {
+                bucket
+              } else {
+                (old self).owner_of_cell(records, other)
+              }
+          }
+        }
+      }
+    }
+
+    @set(pager, cell, bucket)
+  }
 }
 
 // Cuts in two each cell that the line crosses. The halves share the bucket that the cell had.

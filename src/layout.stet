@@ -165,17 +165,46 @@ pub fn Layout.corner_of(self, cell: Cell) -> Point {
   point
 }
 
+// Whether the cell has a point of the block.
+pub spec fn Layout.touches(self, block: Block, cell: Cell) -> Bool {
+  is_between(@cell_at(block.low), cell, @cell_at(block.high))
+}
+
+pub proof fn block_touches_its_cells(layout: Layout, block: Block, point: Point) {
+  require block.contains(point)
+  claim layout.touches(block, layout.cell_at(point))
+
+  prove every axis in 0..axis_count {
+    layout.scales[axis].interval_of(block.low[axis])
+      <= layout.scales[axis].interval_of(point[axis])
+      <= layout.scales[axis].interval_of(block.high[axis])
+  } by {
+    scale.range_misses_no_value(layout.scales[axis], block.low[axis], point[axis], block.high[axis])
+  }
+}
+
+// The lowest point that's in both.
+pub spec fn Layout.point_in(self, cell: Cell, block: Block) -> Point {
+  require @touches(block, cell)
+  claim block.contains(result) and @cell_at(result) == cell
+
+  [
+    max(@scales[0].starts[cell[0]], block.low[0]),
+    max(@scales[1].starts[cell[1]], block.low[1]),
+    max(@scales[2].starts[cell[2]], block.low[2]),
+    max(@scales[3].starts[cell[3]], block.low[3]),
+  ]
+}
+
 // Every cell that has a point of the block.
 pub fn Layout.cells_of(self, block: Block) -> Cells {
-  claim every cell: Cell {
-    result.has(cell) == is_between(@cell_at(block.low), cell, @cell_at(block.high))
-  }
+  claim every cell: Cell { result.has(cell) == @touches(block, cell) }
 
   first = @cell_of(block.low)
   Cells { first, last: @cell_of(block.high), upcoming: first }
 }
 
-pub spec fn is_between(first: Cell, cell: Cell, last: Cell) -> Bool {
+spec fn is_between(first: Cell, cell: Cell, last: Cell) -> Bool {
   every axis in 0..axis_count { first[axis] <= cell[axis] <= last[axis] }
 }
 
