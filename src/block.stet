@@ -15,6 +15,11 @@ pub fn Block.around(point: Point) -> Block { Block { low: point, high: point } }
 
 // All the points that are exactly on the line.
 pub fn Line.plane(self) -> Block {
+  claim every axis in 0..axis_count {
+    (result.low[axis], result.high[axis])
+      == if axis == @axis { (@value, @value) } else { (0, max_value) }
+  }
+
   var low = everything.low, high = everything.high
   low[@axis] = @value
   high[@axis] = @value

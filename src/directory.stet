@@ -1,9 +1,9 @@
 // The directory says which bucket each cell belongs to. Its pages are read when they're needed.
 import ./block { Block, Line }
-import ./layout { Cell, Layout }
+import ./layout { Cell, Layout, point_below }
 import ./page { Damaged, PageNumber, max_body_size }
 import ./pager { Pager }
-import ./sample { Point }
+import ./sample { Axis, Point }
 
 // A bucket is known by its first page.
 pub type BucketId = PageNumber
@@ -56,6 +56,11 @@ pub spec fn Directory.is_same_as(self, other: Directory, records: Records) -> Bo
   identical(@layout, other.layout) and every address: Int {
     entry_at(@pages, records, address) == entry_at(other.pages, records, address)
   }
+}
+
+// Whether every point has the same bucket in both, whatever their lines are.
+pub spec fn Directory.has_owners_of(self, other: Directory, records: Records) -> Bool {
+  every point: Point { @owner(records, point) == other.owner(records, point) }
 }
 
 // A directory of one cell.
@@ -116,7 +121,7 @@ fn DirectoryPage.load(edit self, pager: Pager) {
 }
 
 fn Directory.get(edit self, pager: Pager, cell: Cell) -> BucketId {
-  claim identical(@layout, old @layout)
+  claim identical(@layout, old @layout) and @layout.has_cell(cell)
   claim every records: Records {
     if succeeds and pager_holds(records) {
       @is_same_as(old self, records) and result == @owner_of_cell(records, cell)
@@ -273,17 +278,117 @@ pub fn Directory.assign(edit self, pager: Pager, block: Block, bucket: BucketId)
 
 // Cuts in two each cell that the line crosses. The halves share the bucket that the cell had.
 pub fn Directory.draw(edit self, edit pager: Pager, line: Line) {
+  claim @layout.has_line(line)
+  claim every records: Records {
+    if succeeds and pager_holds(records) { @has_owners_of(old self, records) }
+  }
+
   @layout.draw(line)
   @make_room(edit pager)
+  prove every records: Records {
+    every point: Point {
+      @owner_of_cell(records, @layout.kept_half(@layout.cell_at(point), line))
+        == (old self).owner(records, point)
+    }
+  }
+
+  @fill_slab(pager, line)
+}
+
+// Gives each cell that's just above a new line the bucket of the cell below it.
+fn Directory.fill_slab(edit self, pager: Pager, line: Line) {
+  claim identical(@layout, old @layout)
+  claim every records: Records {
+    if succeeds and pager_holds(records) {
+      every cell: Cell {
+        if @layout.has_cell(cell) {
+          @owner_of_cell(records, cell)
+            == (old self).owner_of_cell(records, @layout.kept_half(cell, line))
+        }
+      }
+    }
+  }
+
+  spec interval = @layout.scales[line.axis].interval_of(line.value)
+  proof layout.plane_touches_one_slab(@layout, line)
   for cell in @layout.cells_of(line.plane()) {
-    @set(pager, cell, @get(pager, cell_below(cell, line)))
+    invariant identical(@layout, old @layout)
+    invariant every other: Cell {
+      if _rest.has(other) { @layout.has_cell(other) and other[line.axis] == interval }
+    }
+
+    invariant every records: Records {
+      if pager_holds(records) {
+        every other: Cell {
+          if @layout.has_cell(other) and not _rest.has(other) {
+            @owner_of_cell(records, other)
+              == (old self).owner_of_cell(records, (old @layout).kept_half(other, line))
+          }
+        }
+      }
+    }
+
+    below = cell_below(cell, line)
+    prove below == @layout.kept_half(cell, line) and below == @layout.kept_half(below, line)
+    bucket = @get(pager, below)
+    prove @layout.has_cell(below) and below[line.axis] != interval
+    prove every records: Records {
+      if pager_holds(records) { bucket == (old self).owner_of_cell(records, below) }
+    }
+
+    @set(pager, cell, bucket)
+  }
+}
+
+// Whether each point on the line has the same bucket as the one just below it.
+pub spec fn Directory.is_idle(self, records: Records, line: Line) -> Bool {
+  every point: Point {
+    if point[line.axis] == line.value {
+      @owner(records, point) == @owner(records, point_below(point, line.axis))
+    }
   }
 }
 
 // Whether the line has different buckets on its two sides anywhere.
 pub fn Directory.divides_buckets(edit self, pager: Pager, line: Line) -> Bool {
+  claim identical(@layout, old @layout)
+  claim every records: Records {
+    if succeeds and pager_holds(records) {
+      @is_same_as(old self, records) and (result or (old self).is_idle(records, line))
+    }
+  }
+
+  spec interval = @layout.scales[line.axis].interval_of(line.value)
+  proof layout.plane_touches_one_slab(@layout, line)
   for cell in @layout.cells_of(line.plane()) {
+    invariant identical(@layout, old @layout)
+    invariant every other: Cell {
+      if _rest.has(other) { @layout.has_cell(other) and other[line.axis] == interval }
+    }
+
+    invariant every records: Records {
+      if pager_holds(records) {
+        @is_same_as(old self, records) and every other: Cell {
+          if @layout.has_cell(other) and other[line.axis] == interval and not _rest.has(other) {
+            (old self).owner_of_cell(records, other)
+              == (old self).owner_of_cell(records, @layout.kept_half(other, line))
+          }
+        }
+      }
+    }
+
     if @get(pager, cell) != @get(pager, cell_below(cell, line)) { return true }
+  }
+
+  prove every point: Point {
+    if point[line.axis] == line.value {
+      @layout.cell_at(point)[line.axis] == interval
+        and (@layout.cell_at(point_below(point, line.axis)) == @layout.cell_at(point)
+          or @layout.cell_at(point_below(point, line.axis))
+            == @layout.kept_half(@layout.cell_at(point), line))
+    }
+  } by {
+    layout.step_down(@layout, point, line)
   }
 
   false
@@ -292,15 +397,99 @@ pub fn Directory.divides_buckets(edit self, pager: Pager, line: Line) -> Bool {
 // Takes out lines that divide no buckets. Their slabs would leave holes, so the cells that remain
 // are copied to new pages.
 pub fn Directory.erase(edit self, edit pager: Pager, lines: Set<Line>) {
-  layout = Layout.of(@layout.lines.filter(line => not lines.has(line)))
-  var smaller = Directory { layout, pages: [] }
+  claim every records: Records {
+    if succeeds
+        and pager_holds(records)
+        and every line in lines { (old self).is_idle(records, line) } {
+      @has_owners_of(old self, records)
+    }
+  }
+
+  kept_lines = @layout.lines.filter(line => not lines.has(line))
+  var smaller = Directory { layout: Layout.of(kept_lines), pages: [] }
+  spec kept = smaller.layout
+  prove every line: Line {
+    if (old @layout).has_line(line) and not lines.has(line) { kept.has_line(line) }
+  }
+
   smaller.make_room(edit pager)
+  proof layout.everything_touches_each_cell(kept)
   for cell in smaller.layout.cells_of(block.everything) {
+    invariant identical(@layout, old @layout) and identical(smaller.layout, kept)
+    invariant every other: Cell {
+      if _rest.has(other) { kept.has_cell(other) }
+    }
+
+    invariant every records: Records {
+      if pager_holds(records) {
+        @is_same_as(old self, records) and every other: Cell {
+          if kept.has_cell(other) and not _rest.has(other) {
+            smaller.owner_of_cell(records, other)
+              == (old self).owner(records, kept.corner_at(other))
+          }
+        }
+      }
+    }
+
     smaller.set(pager, cell, @bucket_at(pager, smaller.layout.corner_of(cell)))
+  }
+
+  prove every records: Records {
+    if every line in lines { (old self).is_idle(records, line) } {
+      every point: Point {
+        (old self).owner(records, point)
+          == (old self).owner(records, kept.corner_at(kept.cell_at(point)))
+      }
+    }
+  } by {
+    prove every point: Point {
+      (old self).owner(records, point)
+        == (old self).owner(records, kept.corner_at(kept.cell_at(point)))
+    } by {
+      corner_has_the_same_owner(old self, records, kept, lines, point)
+    }
   }
 
   @free(edit pager)
   self = smaller
+}
+
+// On the way from a point to the corner of its cell in `kept`, every line that's crossed is idle.
+proof fn corner_has_the_same_owner(
+  directory: Directory,
+  records: Records,
+  kept: Layout,
+  erased: Set<Line>,
+  point: Point,
+) {
+  require every line in erased { directory.is_idle(records, line) }
+  require every line: Line {
+    if directory.layout.has_line(line) and not erased.has(line) { kept.has_line(line) }
+  }
+
+  decreases point[0] + point[1] + point[2] + point[3]
+
+  spec corner = kept.corner_at(kept.cell_at(point))
+  claim directory.owner(records, point) == directory.owner(records, corner)
+
+  if point == corner { return }
+  axis: Axis = if point[0] != corner[0] {
+    0
+  } else if point[1] != corner[1] {
+    1
+  } else if point[2] != corner[2] {
+    2
+  } else {
+    3
+  }
+
+  line = Line { axis, value: point[axis] }
+  below = point_below(point, axis)
+  prove not kept.has_line(line)
+  layout.step_down(kept, point, line)
+  layout.step_down(directory.layout, point, line)
+  prove directory.owner(records, point) == directory.owner(records, below)
+  corner_has_the_same_owner(directory, records, kept, erased, below)
 }
 
 // Gives back its pages, before it's replaced.

@@ -6,7 +6,7 @@
 part addresses
 
 import ./block { Block, Line }
-import ./sample { Axis, Point, axis_count }
+import ./sample { Axis, Point, Value, axis_count, max_value }
 import ./scale { Scale }
 
 // An interval of each scale.
@@ -27,9 +27,20 @@ pub type Layout {
   claim @cell_count > 0 and @scales.size == axis_count and @slabs.size == axis_count
   claim every axis in 0..axis_count { @slabs[axis].size == @scales[axis].starts.size }
   claim every axis in 0..axis_count { are_ranked(@slabs[axis], @cell_count) }
+  // The list of lines, which is what's saved, agrees with the scales.
+  claim are_lines_of(@lines, @scales)
   claim gives_each_cell_its_own_address(@slabs, @cell_count)
 
+spec fn are_lines_of(lines: [Line], scales: [Scale]) -> Bool {
+  opaque
+  scales.size == axis_count and every line: Line {
+    scales[line.axis].starts.has(line.value) == (line.value == 0 or lines.has(line))
+  }
+}
+
 pub fn Layout.of(lines: [Line]) -> Layout {
+  claim result.lines == lines
+
   var layout = Layout {
     lines: [],
     scales: List.filled(axis_count, Scale.new()),
@@ -75,6 +86,9 @@ pub proof fn cells_have_their_own_addresses(layout: Layout, a: Cell, b: Cell) {
 pub fn Layout.interval_count(self, axis: Axis) -> Int { @scales[axis].starts.size }
 
 pub fn Layout.has_line(self, line: Line) -> Bool {
+  claim result == @scales[line.axis].starts.has(line.value)
+  claim result == (line.value == 0 or @lines.has(line))
+
   scale = @scales[line.axis]
   scale.starts[scale.interval_of(line.value)] == line.value
 }
@@ -88,7 +102,7 @@ pub spec fn Layout.kept_half(self, cell: Cell, line: Line) -> Cell {
 }
 
 pub fn Layout.draw(edit self, line: Line) {
-  claim @has_line(line) and line.value > 0
+  claim @has_line(line) and line.value > 0 and @lines == old @lines + [line]
 
   // A cell that the line cuts leaves its address to its lower half. No other cell moves.
   claim every point: Point {
@@ -116,6 +130,7 @@ pub fn Layout.draw(edit self, line: Line) {
   @slabs[line.axis].insert(interval, slab)
   @cell_count += slab_size
   @lines.push(line)
+  prove are_lines_of(@lines, @scales) by { unfold are_lines_of(old @lines, old @scales) }
   prove slab_size == product(old @slabs, line.axis, axis_count) and slab_size > 0
   prove is_extended(old @slabs, @slabs, line.axis, interval, slab)
   proof extension_keeps_addresses_apart(old @slabs, @slabs, line.axis, interval, slab)
@@ -155,10 +170,21 @@ pub fn Layout.cell_of(self, point: Point) -> Cell {
   cell
 }
 
+pub spec fn Layout.corner_at(self, cell: Cell) -> Point {
+  require @has_cell(cell)
+
+  [
+    @scales[0].starts[cell[0]],
+    @scales[1].starts[cell[1]],
+    @scales[2].starts[cell[2]],
+    @scales[3].starts[cell[3]],
+  ]
+}
+
 // The lowest point of a cell.
 pub fn Layout.corner_of(self, cell: Cell) -> Point {
   proved require @has_cell(cell)
-  claim @cell_at(result) == cell
+  claim result == @corner_at(cell) and @cell_at(result) == cell
 
   var point: Point = [0; axis_count]
   for axis in 0..axis_count { point[axis] = @scales[axis].starts[cell[axis]] }
@@ -181,6 +207,57 @@ pub proof fn block_touches_its_cells(layout: Layout, block: Block, point: Point)
   } by {
     scale.range_misses_no_value(layout.scales[axis], block.low[axis], point[axis], block.high[axis])
   }
+}
+
+pub proof fn everything_touches_each_cell(layout: Layout) {
+  claim every cell: Cell {
+    layout.touches(block.everything, cell) == layout.has_cell(cell)
+  }
+
+  prove every axis in 0..axis_count {
+    layout.scales[axis].interval_of(0) == 0
+      and layout.scales[axis].interval_of(max_value) == layout.scales[axis].starts.size - 1
+  }
+}
+
+pub proof fn plane_touches_one_slab(layout: Layout, line: Line) {
+  claim every cell: Cell {
+    layout.touches(line.plane(), cell)
+      == (layout.has_cell(cell)
+        and cell[line.axis] == layout.scales[line.axis].interval_of(line.value))
+  }
+
+  prove every axis in 0..axis_count {
+    layout.scales[axis].interval_of(0) == 0
+      and layout.scales[axis].interval_of(max_value) == layout.scales[axis].starts.size - 1
+  }
+
+  cases line.axis
+}
+
+pub spec fn point_below(point: Point, axis: Axis) -> Point {
+  var below = point
+  below[axis] = max(point[axis] - 1, 0)
+  below
+}
+
+// A step down changes a point's cell only at a line.
+pub proof fn step_down(layout: Layout, point: Point, line: Line) {
+  require point[line.axis] == line.value
+
+  spec cell = layout.cell_at(point)
+  claim cell[line.axis] == layout.scales[line.axis].interval_of(line.value)
+  claim layout.cell_at(point_below(point, line.axis))
+    == if line.value > 0 and layout.has_line(line) { layout.kept_half(cell, line) } else { cell }
+
+  scale = layout.scales[line.axis]
+  prove layout.has_line(line) == (scale.starts[scale.interval_of(line.value)] == line.value)
+  if line.value > 0 {
+    prove scale.interval_of(line.value - 1)
+      == scale.interval_of(line.value) - if layout.has_line(line) { 1 } else { 0 }
+  }
+
+  cases line.axis
 }
 
 // The lowest point that's in both.
