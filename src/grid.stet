@@ -1,16 +1,16 @@
 // The grid file. Open it, make any number of changes, and commit them together.
-part audit, removal
+part audit, removal, soundness
 
 import bytes { Bytes }
 import random
 import ./block { Block, Line }
 import ./bucket { Bucket, Capacity, Query, is_sparse }
-import ./directory { BucketId, Directory }
+import ./directory { BucketId, Directory, Records, pager_holds }
 import ./divide
 import ./layout { Layout }
 import ./page { Damaged }
 import ./pager { Access, Committed, Pager }
-import ./sample { Sample }
+import ./sample { Point, Sample }
 
 // The root record. `peak_count` is the most samples there have been since the grid was redrawn.
 data Root {
@@ -88,6 +88,13 @@ pub fn Grid.commit(take self) -> Committed {
 pub fn Grid.layout(self) -> read Layout { @directory.layout }
 
 fn Grid.bucket(self, id: BucketId) -> Bucket {
+  claim every Pager.load<Bucket>(_, loaded) returned _ { loaded == id }
+  claim every saved: Saved {
+    if succeeds and reads_agree_with(saved) {
+      @bucket_in(saved, id) is some(bucket) and identical(bucket, result)
+    }
+  }
+
   if @changed.get(id) is some(bucket) { bucket } else { @pager.load<Bucket>(id) }
 }
 
@@ -97,8 +104,81 @@ pub data BucketRead { id: BucketId, block: Block, sample_count: Size, match_coun
 pub data Found { samples: List<Sample>, buckets_read: List<BucketRead> }
 
 pub fn Grid.search(edit self, query: Query) -> Found {
+  // It gives every stored sample that was asked for, once, and no other.
+  claim every saved: Saved {
+    if succeeds and reads_agree_with(saved) and (old self).is_sound(saved) {
+      every sample: Sample {
+        result.samples.count_of(sample)
+          == if (old self).stores(saved, sample) and is_asked_for(query, sample) { 1 } else { 0 }
+      }
+    }
+  }
+
+  claim if succeeds {
+    every at in 1..result.samples.size {
+      (result.samples[at - 1].label, result.samples[at - 1].point)
+        <= (result.samples[at].label, result.samples[at].point)
+    }
+  }
+
+  // It reports each bucket that it reads, and each has a point that's within the ranges.
+  claim if succeeds {
+    every Pager.load<Bucket>(_, id) returned _ {
+      any read in result.buckets_read { read.id == id }
+    }
+  }
+
+  claim every saved: Saved {
+    if succeeds and reads_agree_with(saved) and (old self).is_sound(saved) {
+      every read in result.buckets_read { (old self).is_needed(saved, query, read) }
+    }
+  }
+
   var samples = List<Sample>(), buckets_read = List<BucketRead>()
-  for id in @directory.buckets_in(@pager, query.ranges).into_list().sorted() {
+  ids = @directory.buckets_in(@pager, query.ranges).into_list().sorted()
+  prove every j in 0..ids.size {
+    every i in 0..j { ids[i] != ids[j] }
+  }
+
+  prove every saved: Saved {
+    if reads_agree_with(saved) {
+      (every point: Point {
+        if query.ranges.contains(point) { ids.has((old self).owner(saved, point)) }
+      })
+        and every id in ids {
+          any point: Point {
+            query.ranges.contains(point) and (old self).owner(saved, point) == id
+          }
+        }
+    }
+  }
+
+  for at, id in ids {
+    invariant every Pager.load<Bucket>(_, loaded) returned _ {
+      any read in buckets_read { read.id == loaded }
+    }
+
+    invariant every saved: Saved {
+      if reads_agree_with(saved) and (old self).is_sound(saved) {
+        every read in buckets_read { (old self).is_needed(saved, query, read) }
+      }
+    }
+
+    invariant every saved: Saved {
+      if reads_agree_with(saved) and (old self).is_sound(saved) {
+        every sample: Sample {
+          samples.count_of(sample)
+            == if (old self).stores(saved, sample)
+                and is_asked_for(query, sample)
+                and ids[..at].has((old self).owner(saved, sample.point)) {
+                  1
+                } else {
+                  0
+                }
+        }
+      }
+    }
+
     bucket = @bucket(id)
     matches = bucket.matching(query)
     buckets_read.push(BucketRead {
@@ -108,7 +188,25 @@ pub fn Grid.search(edit self, query: Query) -> Found {
       match_count: matches.size,
     })
 
-    samples.append(matches.into_list())
+    prove not ids[..at].has(id)
+    prove every saved: Saved {
+      if reads_agree_with(saved) and (old self).is_sound(saved) {
+        every sample: Sample {
+          bucket.samples.has(sample)
+            == ((old self).stores(saved, sample) and (old self).owner(saved, sample.point) == id)
+        }
+      }
+    } by {
+      unfold (old self).is_sound(saved)
+    }
+
+    spec matched = matches
+    listed = matches.into_list()
+    prove every sample: Sample {
+      listed.count_of(sample) == if matched.has(sample) { 1 } else { 0 }
+    }
+
+    samples.append(listed)
   }
 
   samples.sort_by(sample => (sample.label[..], sample.point))

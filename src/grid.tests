@@ -1,6 +1,6 @@
 import random
 import system { FakeDisk }
-import ./sample { Point, max_value }
+import ./sample { max_value }
 
 with Fs, Disk, FileInfo, FileControl = FakeDisk.new()
 
