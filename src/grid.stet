@@ -47,6 +47,10 @@ pub program_only type Grid {
 
 // A grid with no lines and one bucket. It isn't there until it's committed.
 pub fn create(folder: Path, capacity: Capacity) -> Grid {
+  claim every saved: Saved {
+    if succeeds and reads_agree_with(saved) { result.is_new(saved) }
+  }
+
   var pages = pager.create(folder)
   id = pages.allocate()
   directory = directory.create(edit pages, id)
@@ -215,10 +219,29 @@ pub fn Grid.search(edit self, query: Query) -> Found {
 
 // Returns how many of the samples were new.
 pub fn Grid.insert_all(edit self, take samples: List<Sample>) -> Int {
+  claim every saved: Saved {
+    if succeeds
+        and reads_agree_with(saved)
+        and (old self).is_sound(saved)
+        and (old self).gets_unused_pages(saved) {
+      @has_added(samples, old self, saved)
+    }
+  }
+
   // The first samples choose the first lines. In a sorted file, those would all be from one end.
   var rng = random.new(shuffle_seed), new_count = 0
   rng.shuffle(edit samples)
-  for sample in take samples {
+  spec shuffled = samples
+  prove every sample: Sample { shuffled.has(sample) == (old samples).has(sample) }
+  for at, sample in take samples {
+    invariant every saved: Saved {
+      if reads_agree_with(saved)
+          and (old self).is_sound(saved)
+          and (old self).gets_unused_pages(saved) {
+        @has_added(shuffled[..at], old self, saved)
+      }
+    }
+
     if @insert(sample) { new_count += 1 }
   }
 
@@ -230,41 +253,143 @@ const shuffle_seed = 1
 
 // Returns false if the sample was already there.
 fn Grid.insert(edit self, take sample: Sample) -> Bool {
+  claim every saved: Saved {
+    if succeeds
+        and reads_agree_with(saved)
+        and (old self).is_sound(saved)
+        and (old self).gets_unused_pages(saved) {
+      @has_added([sample], old self, saved) and result == not (old self).stores(saved, sample)
+    }
+  }
+
   id = @directory.bucket_at(@pager, sample.point)
+  spec given = sample
   edit bucket = @changed.get_or_insert_by(id, () => @pager.load<Bucket>(id))
+  spec found = bucket
 
   // A bucket is only over its capacity if its samples all have the same measurements. One more of
   // those changes nothing, and this saves looking at them all.
   joins_pile = bucket.samples.size > @capacity and bucket.samples.key_at(0).point == sample.point
 
   // allow(slow-guard): four comparisons check that the directory chose the right bucket.
-  if not bucket.add(sample) { return false }
+  is_new = bucket.add(sample)
+  prove every saved: Saved {
+    if reads_agree_with(saved) and (old self).is_sound(saved) {
+      @has_added([given], old self, saved) and is_new == not (old self).stores(saved, given)
+    }
+  } by {
+    prove id == (old self).owner(saved, given.point)
+    prove (old self).bucket_in(saved, id) is some(held) and identical(held, found)
+    refill_is_sound(old self, self, saved, given.point, found, @changed[id])
+  }
+
+  if not is_new { return false }
   @sample_count += 1
   @peak_count = max(@peak_count, @sample_count)
+  spec filled = self
+  prove every saved: Saved {
+    if reads_agree_with(saved) and (old self).is_sound(saved) {
+      filled.has_added([given], old self, saved)
+    }
+  }
+
   if not joins_pile { @split_if_full(id) }
+  prove every saved: Saved {
+    if reads_agree_with(saved)
+        and (old self).is_sound(saved)
+        and (old self).gets_unused_pages(saved) {
+      @is_reshaped_from(filled, saved)
+    }
+  } by {
+    prove filled.is_sound(saved) and filled.gets_unused_pages(saved)
+  }
+
   true
 }
 
 // A split may only cut off empty cells, so a half can still be full.
 fn Grid.split_if_full(edit self, id: BucketId) {
+  claim every saved: Saved {
+    if succeeds
+        and reads_agree_with(saved)
+        and (old self).is_sound(saved)
+        and (old self).gets_unused_pages(saved) {
+      @is_reshaped_from(old self, saved)
+    }
+  }
+
   bucket = @changed[id]
   if not bucket.must_split(@capacity) { return }
   line = match divide.choose(bucket, @directory.layout, @bucket_count) {
     :separate_cells(line) => line
     :draw(line) => {
-      @directory.draw(edit @pager, line)
-      @reshaping.lines_drawn += 1
+      @draw(line)
       line
     }
   }
 
-  (lower, upper) = bucket.split(line)
+  upper_id = @split(id, line)
+  @split_if_full(id)
+  @split_if_full(upper_id)
+}
+
+fn Grid.draw(edit self, line: Line) {
+  claim @directory.layout.has_line(line)
+  claim every saved: Saved {
+    if succeeds and reads_agree_with(saved) and (old self).is_sound(saved) {
+      @is_reshaped_from(old self, saved)
+    }
+  }
+
+  @directory.draw(edit @pager, line)
+  @reshaping.lines_drawn += 1
+  prove every saved: Saved {
+    if reads_agree_with(saved) and (old self).is_sound(saved) { @is_reshaped_from(old self, saved) }
+  } by {
+    same_owners_and_buckets(old self, self, saved)
+  }
+}
+
+// Returns the new bucket, which has the part above the line.
+fn Grid.split(edit self, id: BucketId, line: Line) -> BucketId {
+  proved require @directory.layout.has_line(line)
+  claim every saved: Saved {
+    if succeeds
+        and reads_agree_with(saved)
+        and (old self).is_sound(saved)
+        and (old self).gets_unused_pages(saved) {
+      @is_reshaped_from(old self, saved)
+    }
+  }
+
+  (lower, upper) = @changed[id].split(line)
+  spec whole = @changed[id]
   upper_id = @pager.allocate()
+  if @changed.has(upper_id) { fail Damaged { what: "page {upper_id} has two uses" } }
   @directory.assign(@pager, upper.block, upper_id)
+  spec halves = (lower, upper)
   @changed[id] = lower
   @changed[upper_id] = upper
   @bucket_count += 1
   @reshaping.splits += 1
-  @split_if_full(id)
-  @split_if_full(upper_id)
+  prove every saved: Saved {
+    if reads_agree_with(saved)
+        and (old self).is_sound(saved)
+        and (old self).gets_unused_pages(saved) {
+      @is_reshaped_from(old self, saved)
+    }
+  } by {
+    prove (old self).owner(saved, whole.block.low) == id by { unfold (old self).is_sound(saved) }
+    bucket_has_whole_cells(old self, saved, whole.block.low, whole)
+    layout.upper_part_fits(@directory.layout, whole.block, line, halves.1.block)
+    unfold @directory.layout.fits(halves.1.block)
+    prove every point: Point { (old self).owner(saved, point) != upper_id } by {
+      unfold (old self).is_sound(saved)
+      prove (old self).covers(saved, (old self).owner(saved, point), point)
+    }
+
+    split_is_sound(old self, self, saved, id, upper_id, whole, halves.0, halves.1)
+  }
+
+  upper_id
 }

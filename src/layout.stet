@@ -209,6 +209,41 @@ pub proof fn block_touches_its_cells(layout: Layout, block: Block, point: Point)
   }
 }
 
+// Whether the block is made of whole cells.
+pub spec fn Layout.fits(self, block: Block) -> Bool {
+  opaque
+  every point: Point { @touches(block, @cell_at(point)) == block.contains(point) }
+}
+
+pub proof fn upper_part_fits(layout: Layout, block: Block, line: Line, upper: Block) {
+  require layout.fits(block), layout.has_line(line)
+  require every point: Point {
+    upper.contains(point) == (block.contains(point) and point[line.axis] >= line.value)
+  }
+
+  claim layout.fits(upper)
+
+  unfold layout.fits(block)
+  prove every point: Point {
+    layout.touches(upper, layout.cell_at(point)) == upper.contains(point)
+  } by {
+    if upper.contains(point) {
+      block_touches_its_cells(layout, upper, point)
+    } else {
+      inside = layout.point_in(layout.cell_at(point), upper)
+      prove block.contains(inside)
+      prove layout.touches(block, layout.cell_at(inside))
+      prove block.contains(point)
+      scale = layout.scales[line.axis]
+      prove scale.interval_of(inside[line.axis]) == scale.interval_of(point[line.axis]) by {
+        cases line.axis
+      }
+
+      prove point[line.axis] >= line.value
+    }
+  }
+}
+
 pub proof fn everything_touches_each_cell(layout: Layout) {
   claim every cell: Cell {
     layout.touches(block.everything, cell) == layout.has_cell(cell)

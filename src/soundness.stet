@@ -49,3 +49,156 @@ spec fn Grid.is_needed(self, saved: Saved, query: Query, read: BucketRead) -> Bo
     and bucket.block == read.block
     and any point: Point { query.ranges.contains(point) and read.block.contains(point) }
 }
+
+// Whether every bucket has been changed, so that none has to be read.
+spec fn Grid.is_in_memory(self, saved: Saved) -> Bool {
+  every point: Point { @changed.has(@owner(saved, point)) }
+}
+
+// Whether none of the pages that the pager has handed out is a saved bucket that the grid needs.
+spec fn Grid.gets_unused_pages(self, saved: Saved) -> Bool {
+  @is_in_memory(saved) or every Pager.allocate(_) returned id { not saved.buckets.has(id) }
+}
+
+// Whether this grid is sound, and stores just the samples that the earlier one did.
+spec fn Grid.is_reshaped_from(self, earlier: Grid, saved: Saved) -> Bool {
+  @is_sound(saved)
+    and (every sample: Sample { @stores(saved, sample) == earlier.stores(saved, sample) })
+    and (@is_in_memory(saved) or not earlier.is_in_memory(saved))
+}
+
+proof fn bucket_has_whole_cells(grid: Grid, saved: Saved, point: Point, bucket: Bucket) {
+  require grid.is_sound(saved),
+    grid.bucket_in(saved, grid.owner(saved, point)) is some(held) and held.block == bucket.block
+  claim grid.directory.layout.fits(bucket.block)
+
+  cells = grid.directory.layout
+  unfold grid.is_sound(saved)
+  prove every other: Point {
+    cells.touches(bucket.block, cells.cell_at(other)) == bucket.block.contains(other)
+  } by {
+    if bucket.block.contains(other) {
+      layout.block_touches_its_cells(cells, bucket.block, other)
+    } else {
+      inside = cells.point_in(cells.cell_at(other), bucket.block)
+      prove grid.owner(saved, inside) == grid.owner(saved, other)
+      prove grid.covers(saved, grid.owner(saved, point), inside)
+    }
+  }
+}
+
+proof fn same_owners_and_buckets(earlier: Grid, later: Grid, saved: Saved) {
+  require earlier.is_sound(saved), identical(later.changed, earlier.changed)
+  require later.directory.has_owners_of(earlier.directory, saved.records)
+  claim later.is_reshaped_from(earlier, saved)
+
+  unfold earlier.is_sound(saved)
+  unfold later.is_sound(saved)
+}
+
+// Whether the two buckets share out the whole one's points and samples.
+spec fn are_halves_of(whole: Bucket, a: Bucket, b: Bucket) -> Bool {
+  (every point: Point {
+    whole.block.contains(point) == (a.block.contains(point) or b.block.contains(point))
+      and not (a.block.contains(point) and b.block.contains(point))
+  })
+    and every sample: Sample {
+      whole.samples.has(sample) == (a.samples.has(sample) or b.samples.has(sample))
+    }
+}
+
+proof fn split_is_sound(
+  earlier: Grid,
+  later: Grid,
+  saved: Saved,
+  id: BucketId,
+  upper_id: BucketId,
+  whole: Bucket,
+  lower: Bucket,
+  upper: Bucket,
+) {
+  require earlier.is_sound(saved), are_halves_of(whole, lower, upper)
+  require earlier.changed.has(id) and identical(earlier.changed[id], whole)
+  require every point: Point { earlier.owner(saved, point) != upper_id }
+  require every point: Point {
+    later.owner(saved, point)
+      == if upper.block.contains(point) { upper_id } else { earlier.owner(saved, point) }
+  }
+
+  require every other: BucketId {
+    identical(
+      later.changed.get(other),
+      if other == upper_id {
+        some(upper)
+      } else if other == id {
+        some(lower)
+      } else {
+        earlier.changed.get(other)
+      },
+    )
+  }
+
+  claim later.is_reshaped_from(earlier, saved)
+
+  unfold earlier.is_sound(saved)
+  prove earlier.owner(saved, whole.block.low) == id
+  prove every point: Point {
+    whole.block.contains(point) == (earlier.owner(saved, point) == id)
+  } by {
+    prove earlier.covers(saved, earlier.owner(saved, whole.block.low), point)
+      == whole.block.contains(point)
+  }
+
+  prove lower.block.contains(lower.block.low) and upper.block.contains(upper.block.low)
+  prove every other, bucket in later.changed { later.owner(saved, bucket.block.low) == other }
+  prove later.is_sound(saved) by { unfold later.is_sound(saved) }
+}
+
+// Whether this grid is sound, and stores just the earlier one's samples and these.
+spec fn Grid.has_added(self, samples: [Sample], earlier: Grid, saved: Saved) -> Bool {
+  @is_sound(saved)
+    and (every sample: Sample {
+      @stores(saved, sample) == (earlier.stores(saved, sample) or samples.has(sample))
+    })
+    and (@is_in_memory(saved) or not earlier.is_in_memory(saved))
+}
+
+// The point's bucket gains or loses samples, and keeps its block.
+proof fn refill_is_sound(
+  earlier: Grid,
+  later: Grid,
+  saved: Saved,
+  point: Point,
+  found: Bucket,
+  refilled: Bucket,
+) {
+  spec id = earlier.owner(saved, point)
+
+  require earlier.is_sound(saved), later.directory.has_owners_of(earlier.directory, saved.records)
+  require earlier.bucket_in(saved, id) is some(held) and identical(held, found),
+    refilled.block == found.block
+  require every other: BucketId {
+    identical(
+      later.changed.get(other),
+      if other == id { some(refilled) } else { earlier.changed.get(other) },
+    )
+  }
+
+  claim later.is_sound(saved) and (later.is_in_memory(saved) or not earlier.is_in_memory(saved))
+  claim every sample: Sample {
+    later.stores(saved, sample)
+      == if earlier.owner(saved, sample.point) == id {
+        refilled.samples.has(sample)
+      } else {
+        earlier.stores(saved, sample)
+      }
+  }
+
+  unfold earlier.is_sound(saved)
+  prove earlier.covers(saved, id, found.block.low)
+  prove later.is_sound(saved) by { unfold later.is_sound(saved) }
+}
+
+spec fn Grid.is_new(self, saved: Saved) -> Bool {
+  @is_sound(saved) and @is_in_memory(saved) and every sample: Sample { not @stores(saved, sample) }
+}
