@@ -48,6 +48,10 @@ pub fn Bucket.matching(self, query: Query) -> Set<Sample> {
 // Returns how many samples it removed.
 pub fn Bucket.remove(edit self, query: Query) -> Int {
   claim @block == old @block and result == old @samples.size - @samples.size
+  claim if result == 0 {
+    every sample in old @samples { not query.matches(sample) }
+  }
+
   claim every sample: Sample {
     @samples.has(sample) == ((old @samples).has(sample) and not query.matches(sample))
   }

@@ -88,8 +88,7 @@ proof fn bucket_has_whole_cells(grid: Grid, saved: Saved, point: Point, bucket: 
 }
 
 proof fn same_owners_and_buckets(earlier: Grid, later: Grid, saved: Saved) {
-  require earlier.is_sound(saved), identical(later.changed, earlier.changed)
-  require later.directory.has_owners_of(earlier.directory, saved.records)
+  require earlier.is_sound(saved), later.is_same_as(earlier, saved)
   claim later.is_reshaped_from(earlier, saved)
 
   unfold earlier.is_sound(saved)
@@ -201,4 +200,101 @@ proof fn refill_is_sound(
 
 spec fn Grid.is_new(self, saved: Saved) -> Bool {
   @is_sound(saved) and @is_in_memory(saved) and every sample: Sample { not @stores(saved, sample) }
+}
+
+// Whether the two differ only in their lines, their counts and the pages that they've read.
+spec fn Grid.is_same_as(self, earlier: Grid, saved: Saved) -> Bool {
+  identical(@changed, earlier.changed)
+    and @directory.has_owners_of(earlier.directory, saved.records)
+}
+
+// Whether the directory uses this bucket.
+spec fn Grid.has_bucket(self, saved: Saved, id: BucketId, bucket: Bucket) -> Bool {
+  @bucket_in(saved, id) is some(held)
+    and identical(held, bucket)
+    and @owner(saved, bucket.block.low) == id
+}
+
+proof fn bucket_has_its_block(grid: Grid, saved: Saved, point: Point, bucket: Bucket) {
+  spec id = grid.owner(saved, point)
+
+  require grid.is_sound(saved), grid.bucket_in(saved, id) is some(held) and identical(held, bucket)
+
+  claim grid.has_bucket(saved, id, bucket)
+  claim every other: Point {
+    bucket.block.contains(other) == (grid.owner(saved, other) == id)
+  }
+
+  unfold grid.is_sound(saved)
+  prove every other: Point {
+    grid.covers(saved, id, other) == bucket.block.contains(other)
+  }
+
+  prove bucket.block.contains(bucket.block.low)
+}
+
+proof fn merge_is_sound(
+  earlier: Grid,
+  later: Grid,
+  saved: Saved,
+  id: BucketId,
+  neighbor: Neighbor,
+  merged: Bucket,
+) {
+  require earlier.is_sound(saved), earlier.changed.has(id), neighbor.id != id
+  require earlier.has_bucket(saved, neighbor.id, neighbor.bucket)
+  require every point: Point {
+    merged.block.contains(point)
+      == (earlier.changed[id].block.contains(point) or neighbor.bucket.block.contains(point))
+  }
+
+  require every sample: Sample {
+    merged.samples.has(sample)
+      == (earlier.changed[id].samples.has(sample) or neighbor.bucket.samples.has(sample))
+  }
+
+  require every point: Point {
+    later.owner(saved, point)
+      == if neighbor.bucket.block.contains(point) { id } else { earlier.owner(saved, point) }
+  }
+
+  require every other: BucketId {
+    identical(
+      later.changed.get(other),
+      if other == neighbor.id {
+        none
+      } else if other == id {
+        some(merged)
+      } else {
+        earlier.changed.get(other)
+      },
+    )
+  }
+
+  claim later.is_reshaped_from(earlier, saved)
+
+  unfold earlier.is_sound(saved)
+  bucket_has_its_block(earlier, saved, earlier.changed[id].block.low, earlier.changed[id])
+  bucket_has_its_block(earlier, saved, neighbor.bucket.block.low, neighbor.bucket)
+  prove merged.block.contains(merged.block.low)
+  prove every other, bucket in later.changed { later.owner(saved, bucket.block.low) == other }
+  prove later.is_sound(saved) by { unfold later.is_sound(saved) }
+}
+
+// Whether this grid is sound, and stores just those of the earlier one's samples that weren't asked
+// for.
+spec fn Grid.has_removed(self, query: Query, earlier: Grid, saved: Saved) -> Bool {
+  @is_sound(saved) and every sample: Sample {
+    @stores(saved, sample) == (earlier.stores(saved, sample) and not is_asked_for(query, sample))
+  }
+}
+
+// Whether these are just the buckets of the block's points.
+spec fn Grid.lists_buckets_in(self, saved: Saved, block: Block, ids: [BucketId]) -> Bool {
+  (every point: Point {
+    if block.contains(point) { ids.has(@owner(saved, point)) }
+  })
+    and every id in ids {
+      any point: Point { block.contains(point) and @owner(saved, point) == id }
+    }
 }
