@@ -333,7 +333,12 @@ fn Grid.split_if_full(edit self, id: BucketId) {
   @split_if_full(upper_id)
 }
 
+// Only this gives a grid a new line, whether it's growing or being redrawn.
 fn Grid.draw(edit self, line: Line) {
+  proved require any _, bucket in @changed {
+    any sample in bucket.samples { sample.point[line.axis] == line.value }
+  }
+
   claim @directory.layout.has_line(line)
   claim every saved: Saved {
     if succeeds and reads_agree_with(saved) and (old self).is_sound(saved) {

@@ -7,12 +7,16 @@ import io
 import system
 import ./arguments { Arguments, Search }
 import ./bucket { Capacity, Query }
+import ./directory
 import ./grid { Grid }
 import ./page { Damaged }
 import ./pager { Presence }
 import ./report
 import ./sample { InvalidSample, Sample }
 import ./sheet
+
+// So every new line meets the rule there, that it's at a stored sample's value.
+claim never uses directory.Directory.draw except [Grid.draw]
 
 table Exit      | code: u8 {
   file_trouble  | 1
