@@ -101,8 +101,6 @@ proof fn older_cell_stays(
     cell[axis] != interval
   claim is_cell(before, former(cell, axis, interval))
   claim address_in(after, cell) == address_in(before, former(cell, axis, interval))
-
-  cases axis
 }
 
 spec fn three_digits(x: Int, y: Int, z: Int, x_count: Int, y_count: Int) -> Int {
@@ -116,9 +114,6 @@ proof fn digits_fit(x: Int, y: Int, z: Int, x_count: Int, y_count: Int, z_count:
   claim three_digits(x, y, z, x_count, y_count) % x_count == x
   claim three_digits(x, y, z, x_count, y_count) / x_count % y_count == y
   claim three_digits(x, y, z, x_count, y_count) / x_count / y_count == z
-  prove three_digits(x, y, z, x_count, y_count) == x + x_count * (y + y_count * z)
-  prove y + y_count * z < y_count * z_count
-  prove three_digits(x, y, z, x_count, y_count) / x_count == y + y_count * z
 }
 
 spec fn others(axis: Axis) -> (Axis, Axis, Axis) {
@@ -151,13 +146,10 @@ proof fn new_cell_is_in_the_slab(
   claim offset / before[x].size % before[y].size == before[y][cell[y]].rank
   claim offset / before[x].size / before[y].size == before[z][cell[z]].rank
 
-  prove after[axis][interval] == slab
   prove newer(
     newer(newer(after[0][cell[0]], after[1][cell[1]]), after[2][cell[2]]),
     after[3][cell[3]],
-  ) == slab by {
-    cases axis
-  }
+  ) == slab
 
   prove offset == three_digits(
     before[x][cell[x]].rank,
@@ -165,13 +157,7 @@ proof fn new_cell_is_in_the_slab(
     before[z][cell[z]].rank,
     before[x].size,
     before[y].size,
-  ) by {
-    cases axis
-  }
-
-  prove product(before, axis, axis_count) == before[x].size * before[y].size * before[z].size by {
-    cases axis
-  }
+  )
 
   digits_fit(
     before[x][cell[x]].rank,
@@ -197,7 +183,6 @@ proof fn addresses_stay_apart(
   require is_cell(after, a), is_cell(after, b), address_in(after, a) == address_in(after, b)
   claim a == b
 
-  unfold gives_each_cell_its_own_address(before, slab.start)
   if a[axis] == interval {
     new_cell_is_in_the_slab(before, after, axis, interval, slab, a)
   } else {
@@ -208,13 +193,6 @@ proof fn addresses_stay_apart(
     new_cell_is_in_the_slab(before, after, axis, interval, slab, b)
   } else {
     older_cell_stays(before, after, axis, interval, slab, b)
-  }
-
-  prove (a[axis] == interval) == (b[axis] == interval)
-  if a[axis] == interval {
-    prove every other in 0..axis_count { a[other] == b[other] } by { cases axis }
-  } else {
-    prove former(a, axis, interval) == former(b, axis, interval)
   }
 }
 
@@ -230,8 +208,6 @@ proof fn extension_keeps_addresses_apart(
   require slab.start > 0
   claim gives_each_cell_its_own_address(after, slab.start + product(before, axis, axis_count))
 
-  unfold gives_each_cell_its_own_address(before, slab.start)
-  prove product(before, axis, axis_count) >= 0
   prove every cell: Cell {
     if is_cell(after, cell) {
       0 <= address_in(after, cell) < slab.start + product(before, axis, axis_count)

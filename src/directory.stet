@@ -98,8 +98,6 @@ fn Directory.make_room(edit self, edit pager: Pager) {
   claim every records: Records { @is_same_as(old self, records) }
 
   while @pages.size * entries_per_page < @layout.cell_count {
-    invariant every records: Records { @is_same_as(old self, records) }
-
     entries = List.filled(entries_size, u8(0))
     @pages.push(DirectoryPage { number: pager.allocate(), entries, is_changed: true })
   }
@@ -200,7 +198,6 @@ pub fn Directory.buckets_in(edit self, pager: Pager, block: Block) -> Set<Bucket
 
   var buckets = Set<BucketId>()
   for cell in @layout.cells_of(block) {
-    invariant identical(@layout, old @layout)
     invariant every other: Cell {
       if _rest.has(other) { @layout.touches(block, other) }
     }
@@ -252,7 +249,6 @@ pub fn Directory.assign(edit self, pager: Pager, block: Block, bucket: BucketId)
   }
 
   for cell in @layout.cells_of(block) {
-    invariant identical(@layout, old @layout)
     invariant every other: Cell {
       if _rest.has(other) { @layout.touches(block, other) }
     }
@@ -285,12 +281,6 @@ pub fn Directory.draw(edit self, edit pager: Pager, line: Line) {
 
   @layout.draw(line)
   @make_room(edit pager)
-  prove every records: Records {
-    every point: Point {
-      @owner_of_cell(records, @layout.kept_half(@layout.cell_at(point), line))
-        == (old self).owner(records, point)
-    }
-  }
 
   @fill_slab(pager, line)
 }

@@ -34,7 +34,6 @@ pub fn choose(bucket: Bucket, layout: Layout, bucket_count: Int) -> Division {
   is_crowded = layout.cell_count > max_cells_per_bucket * bucket_count
   column = columns.min_by(column => column.cost_of_new_line(layout, is_crowded))
     else panic("a bucket that's divided has two different points")
-  prove column.is_from(bucket)
   :draw(Line { axis: column.axis, value: median_line(column.values) })
 }
 
@@ -69,8 +68,6 @@ fn old_line(columns: [Column], bucket: Bucket, layout: Layout) -> Line? {
 
   var best: Line? = none, best_score = (0, 0.0)
   for column in columns {
-    invariant if best is some(line) { layout.has_line(line) }
-
     Column { axis, values } = column
     scale = layout.scales[axis]
     between = scale.lines_within(values[0], values[values.size - 1])

@@ -78,9 +78,6 @@ pub proof fn cells_have_their_own_addresses(layout: Layout, a: Cell, b: Cell) {
   require layout.has_cell(a), layout.has_cell(b)
   claim 0 <= layout.address_of(a) < layout.cell_count
   claim (layout.address_of(a) == layout.address_of(b)) == (a == b)
-
-  unfold gives_each_cell_its_own_address(layout.slabs, layout.cell_count)
-  prove is_cell(layout.slabs, a) and is_cell(layout.slabs, b)
 }
 
 pub fn Layout.interval_count(self, axis: Axis) -> Int { @scales[axis].starts.size }
@@ -113,10 +110,6 @@ pub fn Layout.draw(edit self, line: Line) {
   var strides = [0; axis_count], slab_size = 1
   for axis in 0..axis_count {
     invariant slab_size == product(@slabs, line.axis, axis) and slab_size > 0
-    invariant every other in 0..axis_count {
-      strides[other]
-        == if other == line.axis or other >= axis { 0 } else { product(@slabs, line.axis, other) }
-    }
 
     if axis == line.axis { continue }
     strides[axis] = slab_size
@@ -130,9 +123,7 @@ pub fn Layout.draw(edit self, line: Line) {
   @slabs[line.axis].insert(interval, slab)
   @cell_count += slab_size
   @lines.push(line)
-  prove are_lines_of(@lines, @scales) by { unfold are_lines_of(old @lines, old @scales) }
-  prove slab_size == product(old @slabs, line.axis, axis_count) and slab_size > 0
-  prove is_extended(old @slabs, @slabs, line.axis, interval, slab)
+  prove are_lines_of(@lines, @scales)
   proof extension_keeps_addresses_apart(old @slabs, @slabs, line.axis, interval, slab)
   prove @scales[line.axis].interval_of(line.value) == interval
   prove every point: Point {
@@ -140,7 +131,7 @@ pub fn Layout.draw(edit self, line: Line) {
       == (old self).address_of((old self).cell_at(point))
   } by {
     half = @kept_half(@cell_at(point), line)
-    prove former(half, line.axis, interval) == (old self).cell_at(point) by { cases line.axis }
+    prove former(half, line.axis, interval) == (old self).cell_at(point)
     older_cell_stays(old @slabs, @slabs, line.axis, interval, slab, half)
   }
 }
@@ -204,8 +195,6 @@ pub proof fn block_touches_its_cells(layout: Layout, block: Block, point: Point)
     layout.scales[axis].interval_of(block.low[axis])
       <= layout.scales[axis].interval_of(point[axis])
       <= layout.scales[axis].interval_of(block.high[axis])
-  } by {
-    scale.range_misses_no_value(layout.scales[axis], block.low[axis], point[axis], block.high[axis])
   }
 }
 
@@ -223,7 +212,6 @@ pub proof fn upper_part_fits(layout: Layout, block: Block, line: Line, upper: Bl
 
   claim layout.fits(upper)
 
-  unfold layout.fits(block)
   prove every point: Point {
     layout.touches(upper, layout.cell_at(point)) == upper.contains(point)
   } by {
@@ -231,13 +219,8 @@ pub proof fn upper_part_fits(layout: Layout, block: Block, line: Line, upper: Bl
       block_touches_its_cells(layout, upper, point)
     } else {
       inside = layout.point_in(layout.cell_at(point), upper)
-      prove block.contains(inside)
-      prove layout.touches(block, layout.cell_at(inside))
-      prove block.contains(point)
       scale = layout.scales[line.axis]
-      prove scale.interval_of(inside[line.axis]) == scale.interval_of(point[line.axis]) by {
-        cases line.axis
-      }
+      prove scale.interval_of(inside[line.axis]) == scale.interval_of(point[line.axis])
 
       prove point[line.axis] >= line.value
     }
@@ -266,8 +249,6 @@ pub proof fn plane_touches_one_slab(layout: Layout, line: Line) {
     layout.scales[axis].interval_of(0) == 0
       and layout.scales[axis].interval_of(max_value) == layout.scales[axis].starts.size - 1
   }
-
-  cases line.axis
 }
 
 pub spec fn point_below(point: Point, axis: Axis) -> Point {
@@ -286,13 +267,10 @@ pub proof fn step_down(layout: Layout, point: Point, line: Line) {
     == if line.value > 0 and layout.has_line(line) { layout.kept_half(cell, line) } else { cell }
 
   scale = layout.scales[line.axis]
-  prove layout.has_line(line) == (scale.starts[scale.interval_of(line.value)] == line.value)
   if line.value > 0 {
     prove scale.interval_of(line.value - 1)
       == scale.interval_of(line.value) - if layout.has_line(line) { 1 } else { 0 }
   }
-
-  cases line.axis
 }
 
 // The lowest point that's in both.

@@ -64,9 +64,6 @@ fn Grid.shrink(edit self, thinned: [BucketId]) {
 
   crossed = @merge_sparse(thinned)
   refused_count = @count_refused_merges(thinned)
-  prove every saved: Saved {
-    if reads_agree_with(saved) and (old self).is_sound(saved) { @is_reshaped_from(old self, saved) }
-  }
 
   if refused_count > 0 and @sample_count <= @peak_count / 4 {
     @redraw()
@@ -128,9 +125,6 @@ fn Grid.redraw(edit self) {
   @directory = directory.create(edit @pager, first)
   @changed = Map.of_pairs([(first, Bucket.empty(block.everything))])
   (@sample_count, @peak_count, @bucket_count) = (0, 0, 1)
-  prove every saved: Saved {
-    if reads_agree_with(saved) { @is_new(saved) }
-  }
 
   _ = @insert_all(samples)
   @reshaping = Reshaping { is_redrawn: true }
@@ -199,12 +193,6 @@ fn Grid.merge_sparse(edit self, thinned: [BucketId]) -> Set<Line> {
     }
 
     while @changed.has(id) and @absorb_neighbor(id) is some(edge) {
-      invariant every saved: Saved {
-        if reads_agree_with(saved) and (old self).is_sound(saved) {
-          @is_reshaped_from(old self, saved)
-        }
-      }
-
       crossed.add(edge)
       @reshaping.merges += 1
     }

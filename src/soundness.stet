@@ -90,9 +90,6 @@ proof fn bucket_has_whole_cells(grid: Grid, saved: Saved, point: Point, bucket: 
 proof fn same_owners_and_buckets(earlier: Grid, later: Grid, saved: Saved) {
   require earlier.is_sound(saved), later.is_same_as(earlier, saved)
   claim later.is_reshaped_from(earlier, saved)
-
-  unfold earlier.is_sound(saved)
-  unfold later.is_sound(saved)
 }
 
 // Whether the two buckets share out the whole one's points and samples.
@@ -224,13 +221,6 @@ proof fn bucket_has_its_block(grid: Grid, saved: Saved, point: Point, bucket: Bu
   claim every other: Point {
     bucket.block.contains(other) == (grid.owner(saved, other) == id)
   }
-
-  unfold grid.is_sound(saved)
-  prove every other: Point {
-    grid.covers(saved, id, other) == bucket.block.contains(other)
-  }
-
-  prove bucket.block.contains(bucket.block.low)
 }
 
 proof fn merge_is_sound(
