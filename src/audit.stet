@@ -5,7 +5,7 @@ part of grid
 pub fn Grid.audit(edit self) {
   require @changed.is_empty()
 
-  ids = @directory.buckets_in(@pager, block.everything).into_list()
+  ids = @buckets_in(block.everything)
   var cell_count = 0, sample_count = 0
   for id in ids {
     // Reading a bucket checks that its samples are inside its block.

@@ -1,5 +1,5 @@
 // The grid file. Open it, make any number of changes, and commit them together.
-part audit, removal, soundness
+part audit, removal, soundness, proofs/reshaping
 
 import bytes { Bytes }
 import random
@@ -102,9 +102,35 @@ fn Grid.bucket(self, id: BucketId) -> Bucket {
   if @changed.get(id) is some(bucket) { bucket } else { @pager.load<Bucket>(id) }
 }
 
+// The buckets that the block touches, each once.
+fn Grid.buckets_in(edit self, block: Block) -> List<BucketId> {
+  claim identical(@changed, old @changed)
+  claim if succeeds {
+    every j in 0..result.size {
+      every i in 0..j { result[i] != result[j] }
+    }
+  }
+
+  claim every saved: Saved {
+    if succeeds and reads_agree_with(saved) and (old self).is_sound(saved) {
+      @is_same_as(old self, saved)
+        and @is_reshaped_from(old self, saved)
+        and (old self).lists_buckets_in(saved, block, result)
+    }
+  }
+
+  ids = @directory.buckets_in(@pager, block).into_list()
+  prove every saved: Saved {
+    if reads_agree_with(saved) and (old self).is_sound(saved) { @is_reshaped_from(old self, saved) }
+  } by {
+    same_owners_and_buckets(old self, self, saved)
+  }
+
+  ids
+}
+
 pub data BucketRead { id: BucketId, block: Block, sample_count: Size, match_count: Size }
 
-// The samples are in order of their labels, and then of their measurements.
 pub data Found { samples: List<Sample>, buckets_read: List<BucketRead> }
 
 pub fn Grid.search(edit self, query: Query) -> Found {
@@ -118,6 +144,7 @@ pub fn Grid.search(edit self, query: Query) -> Found {
     }
   }
 
+  // They're in order of their labels, and then of their measurements.
   claim if succeeds {
     every at in 1..result.samples.size {
       (result.samples[at - 1].label, result.samples[at - 1].point)
@@ -139,21 +166,14 @@ pub fn Grid.search(edit self, query: Query) -> Found {
   }
 
   var samples = List<Sample>(), buckets_read = List<BucketRead>()
-  ids = @directory.buckets_in(@pager, query.ranges).into_list().sorted()
+  ids = @buckets_in(query.ranges).sorted()
   prove every j in 0..ids.size {
     every i in 0..j { ids[i] != ids[j] }
   }
 
   prove every saved: Saved {
-    if reads_agree_with(saved) {
-      (every point: Point {
-        if query.ranges.contains(point) { ids.has((old self).owner(saved, point)) }
-      })
-        and every id in ids {
-          any point: Point {
-            query.ranges.contains(point) and (old self).owner(saved, point) == id
-          }
-        }
+    if reads_agree_with(saved) and (old self).is_sound(saved) {
+      (old self).lists_buckets_in(saved, query.ranges, ids)
     }
   }
 
@@ -171,14 +191,10 @@ pub fn Grid.search(edit self, query: Query) -> Found {
     invariant every saved: Saved {
       if reads_agree_with(saved) and (old self).is_sound(saved) {
         every sample: Sample {
-          samples.count_of(sample)
-            == if (old self).stores(saved, sample)
-                and is_asked_for(query, sample)
-                and ids[..at].has((old self).owner(saved, sample.point)) {
-                  1
-                } else {
-                  0
-                }
+          is_due = (old self).stores(saved, sample)
+            and is_asked_for(query, sample)
+            and ids[..at].has((old self).owner(saved, sample.point))
+          samples.count_of(sample) == if is_due { 1 } else { 0 }
         }
       }
     }
@@ -201,7 +217,7 @@ pub fn Grid.search(edit self, query: Query) -> Found {
         }
       }
     } by {
-      unfold (old self).is_sound(saved)
+      bucket_has_its_samples(old self, saved, id, bucket)
     }
 
     spec matched = matches
@@ -219,6 +235,7 @@ pub fn Grid.search(edit self, query: Query) -> Found {
 
 // Returns how many of the samples were new.
 pub fn Grid.insert_all(edit self, take samples: List<Sample>) -> Int {
+  // It adds these samples, and whatever splits follow, it loses none and invents none.
   claim every saved: Saved {
     if succeeds
         and reads_agree_with(saved)

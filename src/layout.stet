@@ -3,7 +3,7 @@
 // The directory is an extendible array. A new line adds one slab of cells at its end, for every
 // combination of the new interval with the other scales' intervals, and no older cell moves. So a
 // cell is in the newest of its four intervals' slabs.
-part addresses
+part proofs/addresses, proofs/cells
 
 import ./block { Block, Line }
 import ./sample { Axis, Point, Value, axis_count, max_value }
@@ -71,13 +71,6 @@ pub spec fn Layout.cell_at(self, point: Point) -> Cell {
 pub spec fn Layout.address_of(self, cell: Cell) -> Int {
   opaque
   address_in(@slabs, cell)
-}
-
-// Every cell has a place in the directory, which it shares with no other.
-pub proof fn cells_have_their_own_addresses(layout: Layout, a: Cell, b: Cell) {
-  require layout.has_cell(a), layout.has_cell(b)
-  claim 0 <= layout.address_of(a) < layout.cell_count
-  claim (layout.address_of(a) == layout.address_of(b)) == (a == b)
 }
 
 pub fn Layout.interval_count(self, axis: Axis) -> Int { @scales[axis].starts.size }
@@ -187,90 +180,16 @@ pub spec fn Layout.touches(self, block: Block, cell: Cell) -> Bool {
   is_between(@cell_at(block.low), cell, @cell_at(block.high))
 }
 
-pub proof fn block_touches_its_cells(layout: Layout, block: Block, point: Point) {
-  require block.contains(point)
-  claim layout.touches(block, layout.cell_at(point))
-
-  prove every axis in 0..axis_count {
-    layout.scales[axis].interval_of(block.low[axis])
-      <= layout.scales[axis].interval_of(point[axis])
-      <= layout.scales[axis].interval_of(block.high[axis])
-  }
-}
-
 // Whether the block is made of whole cells.
 pub spec fn Layout.fits(self, block: Block) -> Bool {
   opaque
   every point: Point { @touches(block, @cell_at(point)) == block.contains(point) }
 }
 
-pub proof fn upper_part_fits(layout: Layout, block: Block, line: Line, upper: Block) {
-  require layout.fits(block), layout.has_line(line)
-  require every point: Point {
-    upper.contains(point) == (block.contains(point) and point[line.axis] >= line.value)
-  }
-
-  claim layout.fits(upper)
-
-  prove every point: Point {
-    layout.touches(upper, layout.cell_at(point)) == upper.contains(point)
-  } by {
-    if upper.contains(point) {
-      block_touches_its_cells(layout, upper, point)
-    } else {
-      inside = layout.point_in(layout.cell_at(point), upper)
-      scale = layout.scales[line.axis]
-      prove scale.interval_of(inside[line.axis]) == scale.interval_of(point[line.axis])
-
-      prove point[line.axis] >= line.value
-    }
-  }
-}
-
-pub proof fn everything_touches_each_cell(layout: Layout) {
-  claim every cell: Cell {
-    layout.touches(block.everything, cell) == layout.has_cell(cell)
-  }
-
-  prove every axis in 0..axis_count {
-    layout.scales[axis].interval_of(0) == 0
-      and layout.scales[axis].interval_of(max_value) == layout.scales[axis].starts.size - 1
-  }
-}
-
-pub proof fn plane_touches_one_slab(layout: Layout, line: Line) {
-  claim every cell: Cell {
-    layout.touches(line.plane(), cell)
-      == (layout.has_cell(cell)
-        and cell[line.axis] == layout.scales[line.axis].interval_of(line.value))
-  }
-
-  prove every axis in 0..axis_count {
-    layout.scales[axis].interval_of(0) == 0
-      and layout.scales[axis].interval_of(max_value) == layout.scales[axis].starts.size - 1
-  }
-}
-
 pub spec fn point_below(point: Point, axis: Axis) -> Point {
   var below = point
   below[axis] = max(point[axis] - 1, 0)
   below
-}
-
-// A step down changes a point's cell only at a line.
-pub proof fn step_down(layout: Layout, point: Point, line: Line) {
-  require point[line.axis] == line.value
-
-  spec cell = layout.cell_at(point)
-  claim cell[line.axis] == layout.scales[line.axis].interval_of(line.value)
-  claim layout.cell_at(point_below(point, line.axis))
-    == if line.value > 0 and layout.has_line(line) { layout.kept_half(cell, line) } else { cell }
-
-  scale = layout.scales[line.axis]
-  if line.value > 0 {
-    prove scale.interval_of(line.value - 1)
-      == scale.interval_of(line.value) - if layout.has_line(line) { 1 } else { 0 }
-  }
 }
 
 // The lowest point that's in both.

@@ -3,6 +3,8 @@ part of grid
 
 // Returns how many samples it removed.
 pub fn Grid.remove(edit self, query: Query) -> Int {
+  // It removes the samples that were asked for, and whatever merges follow, it keeps all the
+  // others.
   claim every saved: Saved {
     if succeeds and reads_agree_with(saved) and (old self).is_sound(saved) {
       @has_removed(query, old self, saved)
@@ -10,19 +12,7 @@ pub fn Grid.remove(edit self, query: Query) -> Int {
   }
 
   var thinned = List<BucketId>(), removed_count = 0
-  ids = @directory.buckets_in(@pager, query.ranges).into_list()
-  prove every saved: Saved {
-    if reads_agree_with(saved) and (old self).is_sound(saved) { @is_reshaped_from(old self, saved) }
-  } by {
-    same_owners_and_buckets(old self, self, saved)
-  }
-
-  prove every saved: Saved {
-    if reads_agree_with(saved) and (old self).is_sound(saved) {
-      (old self).lists_buckets_in(saved, query.ranges, ids)
-    }
-  }
-
+  ids = @buckets_in(query.ranges)
   for at, id in ids {
     invariant every saved: Saved {
       if reads_agree_with(saved) and (old self).is_sound(saved) {
@@ -64,7 +54,6 @@ fn Grid.shrink(edit self, thinned: [BucketId]) {
 
   crossed = @merge_sparse(thinned)
   refused_count = @count_refused_merges(thinned)
-
   if refused_count > 0 and @sample_count <= @peak_count / 4 {
     @redraw()
   } else {
@@ -125,7 +114,6 @@ fn Grid.redraw(edit self) {
   @directory = directory.create(edit @pager, first)
   @changed = Map.of_pairs([(first, Bucket.empty(block.everything))])
   (@sample_count, @peak_count, @bucket_count) = (0, 0, 1)
-
   _ = @insert_all(samples)
   @reshaping = Reshaping { is_redrawn: true }
 }
@@ -139,13 +127,7 @@ fn Grid.release_buckets(edit self) -> List<Sample> {
   }
 
   var samples = List<Sample>()
-  ids = @directory.buckets_in(@pager, block.everything).into_list()
-  prove every saved: Saved {
-    if reads_agree_with(saved) and (old self).is_sound(saved) {
-      (old self).lists_buckets_in(saved, block.everything, ids)
-    }
-  }
-
+  ids = @buckets_in(block.everything)
   for at, id in ids {
     invariant every saved: Saved {
       if reads_agree_with(saved) and (old self).is_sound(saved) {
@@ -166,7 +148,7 @@ fn Grid.release_buckets(edit self) -> List<Sample> {
         }
       }
     } by {
-      unfold (old self).is_sound(saved)
+      bucket_has_its_samples(old self, saved, id, bucket)
     }
 
     samples.append(bucket.samples.keys())
