@@ -194,3 +194,55 @@ test "a journal that comes back is harmless, unless a later change was made" {
   io.save("db/grid.journal", earlier)
   expect open("db", :reading) fails Damaged { what: "the journal is older than the pages" }
 }
+
+// The grid's proofs take this for granted: a record reads as it was last written, and a page that's
+// in use is never handed out.
+type PageCount = Int where 0 <= it <= 3
+
+type Step =
+  | allocate
+  | write(pick: u8, PageCount, fill: u8)
+  | free(pick: u8)
+  | reopen
+  | reopen_with_journal
+
+type Steps = List<Step> where it.size <= 30
+
+test "a pager agrees with a plain map of records" (steps: Steps) {
+  create_with([])
+  var pager = open("db", :writing), model = Map.of_pairs([(root, List<u8>())])
+  for step in steps {
+    match step {
+      :allocate => {
+        record = pager.allocate()
+        expect record != space_page and model.put(record, []) is none
+      }
+      :write(pick, page_count, fill) => {
+        record = model.keys()[pick % model.size]
+        model[record] = List.filled(page_count * max_body_size + fill % 2, fill)
+        pager.write(record, model[record])
+      }
+      :free(pick) => {
+        record = model.keys()[pick % model.size]
+        if record == root { continue }
+        pager.free(record)
+        _ = model.swap_remove(record)
+      }
+      :reopen | :reopen_with_journal => {
+        if step is :reopen_with_journal { Fs.denied = ["db/grid.pages"] }
+        _ = pager.commit()
+        Fs.denied = []
+        pager = open("db", :writing)
+      }
+    }
+
+    expect model.all((record, contents) => pager.read(record) == contents)
+    expect pager.is_accounted_for(model.keys())
+  }
+}
+
+test "freed pages are blanked" {
+  create_with(List.filled(9000, u8('x')))
+  change(root, [])
+  expect not io.read("db/grid.pages").contains("xxxx")
+}
