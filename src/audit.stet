@@ -15,7 +15,8 @@ pub fn Grid.audit(edit self) {
     sample_count += bucket.samples.size
   }
 
-  // The blocks don't overlap, so if the counts agree, no bucket has a cell outside its block.
+  // Each bucket has all the cells of its block, so the blocks don't overlap, and this count can
+  // only fall short. If it doesn't, no bucket has a cell outside its block.
   damaged_unless(cell_count == @directory.layout.cell_count, "a cell is outside its bucket's block")
   damaged_unless(ids.size == @bucket_count, "the count of buckets is wrong")
   damaged_unless(sample_count == @sample_count, "the count of samples is wrong")

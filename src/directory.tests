@@ -23,3 +23,25 @@ test "a directory of several pages keeps its buckets as lines are drawn, and whe
   expect reopened.buckets_in(pages, lower).keys() == [100]
   expect reopened.buckets_in(pages, upper).keys() == [200]
 }
+
+test "a change to any one cell is saved" {
+  var pages = pager.create("db")
+  var directory = create(edit pages, 100)
+  for value in 1..=5 {
+    for axis in 0..4 { directory.draw(edit pages, Line { axis, value }) }
+  }
+
+  outline = directory.save(edit pages)
+  expect outline.pages.size == 2
+  for cell in directory.layout.cells_of(block.everything) {
+    var changed = Directory {
+      layout: directory.layout,
+      pages: outline.pages.map(number => DirectoryPage { number }),
+    }
+
+    changed.set(pages, cell, 200)
+    _ = changed.save(edit pages)
+    changed.pages = outline.pages.map(number => DirectoryPage { number })
+    expect changed.get(pages, cell) == 200
+  }
+}

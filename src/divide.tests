@@ -61,3 +61,10 @@ test "a crowded directory keeps to its busiest scale, though its cells are narro
   expect choose(in_one_cell(bucket_of([[0; 4], [0, 0, 2, 900]]), layout), layout, 1)
     == :draw(Line { axis: 2, value: 2 })
 }
+
+test "a directory is crowded once it has over 64 cells for each bucket" {
+  line_count = each(63, 64)
+  layout = layout_of(List.filled_by(line_count, at => (Axis(2), Value(1000 + at))))
+  expect choose(in_one_cell(diagonal(), layout), layout, 1)
+    == :draw(Line { axis: if line_count == 64 { 2 } else { 0 }, value: 30 })
+}

@@ -264,3 +264,11 @@ test "a redrawn grid's lines are at values of the samples that are left" {
 
   expect grid.reshaping.is_redrawn and grid.layout().lines.size > 4
 }
+
+test "a split won't overwrite a bucket whose page is listed as free" {
+  var grid = grid_of(1, [[1, 0, 0, 0]])
+  grid.pager.free(2)
+  expect grid.insert(Sample { label: "x", point: [2, 0, 0, 0] }) fails Damaged {
+    what: "page 2 has two uses",
+  }
+}
