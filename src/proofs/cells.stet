@@ -30,15 +30,7 @@ pub proof fn upper_part_fits(layout: Layout, block: Block, line: Line, upper: Bl
   prove every point: Point {
     layout.touches(upper, layout.cell_at(point)) == upper.contains(point)
   } by {
-    if upper.contains(point) {
-      block_touches_its_cells(layout, upper, point)
-    } else {
-      inside = layout.point_in(layout.cell_at(point), upper)
-      scale = layout.scales[line.axis]
-      prove scale.interval_of(inside[line.axis]) == scale.interval_of(point[line.axis])
-
-      prove point[line.axis] >= line.value
-    }
+    if upper.contains(point) { block_touches_its_cells(layout, upper, point) }
   }
 }
 
