@@ -115,7 +115,10 @@ fn Pager.check_journal_is_current(edit self) {
 
   // The journal is there to mend pages that a crash left half written.
   @load_space() catch Damaged(_) {}
-  if @space.commit_count > space.commit_count {
+
+  // Only a journal from before commits were counted can lack page 0.
+  journal_count = if journal.pages.has(space_page) { space.commit_count } else { 0 }
+  if @space.commit_count > journal_count {
     fail Damaged { what: "the journal is older than the pages" }
   }
 

@@ -195,6 +195,21 @@ test "a journal that comes back is harmless, unless a later change was made" {
   expect open("db", :reading) fails Damaged { what: "the journal is older than the pages" }
 }
 
+const unstamped_pages: [u8] = embed "golden/unstamped.pages"
+
+test "a journal from before there were stamps counts until the next change" {
+  io.make_folders("db")
+  io.save("db/grid.pages", unstamped_pages)
+  earlier = Journal { pages: Map.of_pairs([(root, Page { body: filler(6) })]) }
+  earlier.save("db/grid.journal")
+  expect open("db", :reading).read(root) == filler(6)
+
+  change(root, filler(7))
+  expect open("db", :reading).read(root) == filler(7)
+  earlier.save("db/grid.journal")
+  expect open("db", :reading) fails Damaged { what: "the journal is older than the pages" }
+}
+
 // The grid's proofs take this for granted: a record reads as it was last written, and a page that's
 // in use is never handed out.
 type PageCount = Int where 0 <= it <= 3
