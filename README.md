@@ -49,31 +49,47 @@ A million samples import in about a second, using 190 MB of memory, and take 46 
 | scale, layout, directory | Lines cut each scale into intervals. The paged directory maps each cell to a bucket, and grows at its end. |
 | block, bucket, divide | A bucket covers one block of cells. A full one separates its cells, or if it has only one, draws a line at its samples' median. |
 | grid, removal, audit | Inserting, searching, deleting, merging and checking. |
+| soundness, proofs/ | What it means for a grid to be right, and the lemmas. None of it is built. |
 | page, journal, pager | `grid.pages` has checksummed 4 KB pages, and a stamp for each that says which version of it is current. A change is saved whole in `grid.journal`, and then copied to them. |
 | main, arguments, sample, range, sheet, report | The command, and its input and output. |
 
 After a crash, `grid.journal` may be left in the folder. It's part of the data, so don't remove it.
 
 ## What's proved
+A grid is *sound* if the points that the directory sends to each bucket are exactly those of that
+bucket's rectangular block.
+
+- A search of a sound grid gives every stored sample that matches, once, and no other. They come in
+  order of their labels, and then of their measurements.
+- That search reports each bucket that it reads, and the block of each one touches its ranges.
+- A new grid is sound and empty. Adding samples to a sound grid stores just those, and deleting
+  removes just the ones that match. It stays sound, and keeps every other sample, through all the
+  splits, merges, new lines, erased lines and redrawing that follow.
+- Each line that's drawn, in a redrawn grid too, is at a value that one of the grid's samples has.
 - Two buckets merge only into a rectangular block that covers exactly what they covered, and the
   two halves of a split block are never refused for their shape.
-- A bucket holds only samples that are inside its block. Splitting one or merging two loses, repeats
-  and invents no sample.
-- From each bucket that it reads, a search takes exactly the samples that match. On each scale, the
-  intervals between a range's ends have every value in the range.
-- The median that's chosen for a new line is one of the values that it was chosen from, and not the
-  lowest.
-- A commit writes no page until the journal is saved, and doesn't remove the journal until the page
-  file has been synced. A search writes to no file.
+- A commit doesn't write or cut the page file until the journal is saved, and doesn't remove the
+  journal until the page file has been synced. `search`, `show` and `check` write to no file.
+
+The first three stop at the pager. They're about one open grid, and calls that succeed. They take
+for granted that a saved record reads the same each time, and that a page which holds a bucket isn't
+handed out again.
 
 ## What's only tested
-- That split and merged buckets are saved, and that the directory points each cell at the right one.
-  So it's only tested that a whole search is exact and reads no needless bucket, and also that lines
-  are drawn from the stored samples. Generated inserts, deletions and searches are compared with a
-  plain set, and scripts do so with 300,000 samples.
+- That a grid is saved and opened again as it was, and so that it's still sound for the next command.
+  Generated inserts, deletions, searches and reopenings are compared with a plain set, and scripts do
+  so with 300,000 samples.
+- What the proofs take for granted of the pager, which is compared with a plain map.
 - That a change is all or nothing, and is kept once confirmed. A kill, a power cut and a failing disk
   are simulated at each file operation, and the built program is killed for real.
-- Commands that run at the same time, reading and printing numbers and CSV, and noticing damage.
+- Noticing damage: changed bytes, a cut file, pages that are out of date and an old journal. NOTES.md
+  says what can't be noticed.
+- That valid commands succeed, when buckets split and merge, which scale gets a line, when a grid is
+  redrawn, and the counts that are printed.
+- Commands that run at the same time, turning options into ranges, and reading and printing numbers
+  and CSV.
 
-At run time, each page and journal that's read is checked against its checksum, and each bucket
-against its block. `check` tests the whole structure.
+## What's checked at run time
+Each page that's read is checked against its checksum and its stamp, and each bucket against its
+block. A journal is checked against its checksum, and for being older than the pages. `check` tests
+the whole structure, including that the grid is sound.
