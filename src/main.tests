@@ -85,6 +85,22 @@ test "each option of search and delete is about its own measurement" with scenar
   })
 }
 
+test "an option that's given twice is refused, since either value would be a guess" with scenarios {
+  (command, option) = each(
+    ("db delete --acidity 5.. --acidity ..5.5", "--acidity"),
+    ("db delete --clay 30.. --depth 20 --clay=..40", "--clay"),
+    ("db delete --label a --label b", "--label"),
+    ("db search --depth 20 --depth 40", "--depth"),
+    ("{add_command("d", ["5", "5", "5", "5"])} --phosphorus 6", "--phosphorus"),
+    ("other create --capacity 2 --capacity 3", "--capacity"),
+  )
+  with_grid(() => {
+    before = stored_pages()
+    expect_refusal(command, 2, "{option} was given twice (see --help)")
+    expect stored_pages() == before
+  })
+}
+
 test "a sample that's added again is stored once" with scenarios {
   with_grid(
     () => expect_output(
