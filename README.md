@@ -34,7 +34,7 @@ no damage found
 
 - The first argument is the folder that holds the grid file. A bucket holds 128 samples by default.
 - A range is `LOW..HIGH`, `LOW..`, `..HIGH` or one number, and includes its ends. `search` and
-  `delete` also take `--label`, and `delete --all` removes everything.
+  `delete` also take `--label`, and `delete --all` removes everything. An option can be given once.
 - A number has at most two decimal places, after a point or a comma.
 - `import` reads UTF-8 CSV with commas or semicolons, or standard input for `-`. It finds the five
   columns by name. One bad row stops the whole import.

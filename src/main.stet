@@ -104,7 +104,7 @@ fn stop(exit: Exit, message: Str) -> u8 {
 }
 
 fn main() -> u8 {
-  arguments = cli.read<Arguments>("soilgrid") catch e { return cli.report(e) }
+  arguments = cli.read<Arguments>("soilgrid", reject_repeats: true) catch e { return cli.report(e) }
   folder = arguments.folder.text()
   run(arguments) catch failure {
     return match failure {
