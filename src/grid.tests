@@ -272,3 +272,32 @@ test "a split won't overwrite a bucket whose page is listed as free" {
     what: "page 2 has two uses",
   }
 }
+
+// Samples with the same measurements, whose labels are long enough to fill a few pages.
+fn pile_at(point: Point) -> List<Sample> {
+  List.filled_by(6, at => Sample { label: "{at}".repeat(1000), point })
+}
+
+// The most times that a deletion reads any one of the pages that continue a bucket.
+fn most_rereads(take samples: List<Sample>, capacity: Capacity, query: Query) -> Int {
+  var grid = create("db", capacity)
+  _ = grid.insert_all(samples)
+  grid = reopened(grid)
+  first_pages = [0, pager.root] + grid.directory.page_numbers() + grid.buckets_in(block.everything)
+  earlier_count = Disk.read_at.calls.size
+  _ = grid.remove(query)
+
+  pages = Disk.read_at.calls[earlier_count..].map(call => u32(call.args.at / page.page_size))
+  pages
+      .filter(number => not first_pages.has(number))
+      .group_by(number => number)
+      .map((_, reads) => reads.size)
+      .max()
+    else 0
+}
+
+test "a pile of identical samples isn't read again for each merge beside it" {
+  others = List.filled_by(50, at => Sample { label: "s", point: [0, 0, at + 1, 0] })
+  ranges = block.everything.split(Line { axis: 2, value: 1 }).1
+  expect most_rereads(pile_at([0; 4]) + others, 2, Query { ranges }) == 1
+}
