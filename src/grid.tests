@@ -301,3 +301,25 @@ test "a pile of identical samples isn't read again for each merge beside it" {
   ranges = block.everything.split(Line { axis: 2, value: 1 }).1
   expect most_rereads(pile_at([0; 4]) + others, 2, Query { ranges }) == 1
 }
+
+type Piles = List<SmallSample> where it.size <= 3
+
+// That's once to look for matches, once as a neighbor, and twice if the grid is redrawn.
+test "a deletion reads a long bucket at most four times, however many merges it makes" (
+  capacity: SmallCapacity,
+  piles: Piles,
+  varies: [Bool; 4],
+  query: SmallQuery,
+  seed: u64,
+) {
+  var samples = scattered(100, seed)
+  for edit sample in samples {
+    sample.label = "a"
+    for axis in 0..4 {
+      sample.point[axis] = if varies[axis] { sample.point[axis] / 20 } else { 0 }
+    }
+  }
+
+  samples.append(piles.flat_map(pile => pile_at(pile.sample().point)))
+  expect most_rereads(samples, capacity, query.query()) <= 4
+}
