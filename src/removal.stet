@@ -44,6 +44,10 @@ pub fn Grid.remove(edit self, query: Query) -> Int {
   removed_count
 }
 
+// The neighbors that were found too full to merge with any bucket, which no merge can change. One
+// may hold any number of identical samples, so it mustn't be read again for each merge beside it.
+type DenseBuckets = Set<BucketId>
+
 // Merges the buckets that have lost samples, or else redraws the grid.
 fn Grid.shrink(edit self, thinned: [BucketId]) {
   claim every saved: Saved {
@@ -52,8 +56,9 @@ fn Grid.shrink(edit self, thinned: [BucketId]) {
     }
   }
 
-  crossed = @merge_sparse(thinned)
-  refused_count = @count_refused_merges(thinned)
+  var dense = DenseBuckets()
+  crossed = @merge_sparse(thinned, edit dense)
+  refused_count = @count_refused_merges(thinned, edit dense)
   if refused_count > 0 and @sample_count <= @peak_count / 4 {
     @redraw()
   } else {
@@ -159,7 +164,7 @@ fn Grid.release_buckets(edit self) -> List<Sample> {
 }
 
 // Returns the lines that it merged across. An absorbed bucket is no longer in `changed`.
-fn Grid.merge_sparse(edit self, thinned: [BucketId]) -> Set<Line> {
+fn Grid.merge_sparse(edit self, thinned: [BucketId], edit dense: DenseBuckets) -> Set<Line> {
   claim every saved: Saved {
     if succeeds and reads_agree_with(saved) and (old self).is_sound(saved) {
       @is_reshaped_from(old self, saved)
@@ -174,7 +179,7 @@ fn Grid.merge_sparse(edit self, thinned: [BucketId]) -> Set<Line> {
       }
     }
 
-    while @changed.has(id) and @absorb_neighbor(id) is some(edge) {
+    while @changed.has(id) and @absorb_neighbor(id, edit dense) is some(edge) {
       crossed.add(edge)
       @reshaping.merges += 1
     }
@@ -184,7 +189,7 @@ fn Grid.merge_sparse(edit self, thinned: [BucketId]) -> Set<Line> {
 }
 
 // After the merges, any sparse neighbors that are left have the wrong shapes.
-fn Grid.count_refused_merges(edit self, thinned: [BucketId]) -> Int {
+fn Grid.count_refused_merges(edit self, thinned: [BucketId], edit dense: DenseBuckets) -> Int {
   claim every saved: Saved {
     if succeeds and reads_agree_with(saved) and (old self).is_sound(saved) {
       @is_reshaped_from(old self, saved)
@@ -200,7 +205,7 @@ fn Grid.count_refused_merges(edit self, thinned: [BucketId]) -> Int {
     }
 
     spec before = self
-    neighbors = @sparse_neighbors(id)
+    neighbors = @sparse_neighbors(id, edit dense)
     prove every saved: Saved {
       if reads_agree_with(saved) and (old self).is_sound(saved) { @is_reshaped_from(before, saved) }
     } by {
@@ -256,14 +261,14 @@ fn Grid.erase_idle_lines(edit self, crossed: Set<Line>) {
 }
 
 // Returns the line that was between them, or none if no neighbor can be merged with this bucket.
-fn Grid.absorb_neighbor(edit self, id: BucketId) -> Line? {
+fn Grid.absorb_neighbor(edit self, id: BucketId, edit dense: DenseBuckets) -> Line? {
   claim every saved: Saved {
     if succeeds and reads_agree_with(saved) and (old self).is_sound(saved) {
       @is_reshaped_from(old self, saved)
     }
   }
 
-  neighbors = @sparse_neighbors(id)
+  neighbors = @sparse_neighbors(id, edit dense)
   prove every saved: Saved {
     if reads_agree_with(saved) and (old self).is_sound(saved) { @is_reshaped_from(old self, saved) }
   } by {
@@ -301,7 +306,7 @@ data Neighbor { id: BucketId, bucket: Bucket, edge: Line }
 
 // The neighbors whose samples are few enough to join this bucket's. It looks at one across each
 // edge, since a neighbor of the right shape would be the only one there.
-fn Grid.sparse_neighbors(edit self, of: BucketId) -> List<Neighbor> {
+fn Grid.sparse_neighbors(edit self, of: BucketId, edit dense: DenseBuckets) -> List<Neighbor> {
   claim identical(@changed, old @changed)
   claim every saved: Saved {
     if succeeds and reads_agree_with(saved) and (old self).is_sound(saved) {
@@ -324,6 +329,7 @@ fn Grid.sparse_neighbors(edit self, of: BucketId) -> List<Neighbor> {
 
     across = block.point_across(edge)
     id = @directory.bucket_at(@pager, across)
+    if dense.has(id) { continue }
     bucket = @bucket(id)
     prove every saved: Saved {
       if reads_agree_with(saved) and (old self).is_sound(saved) {
@@ -335,6 +341,8 @@ fn Grid.sparse_neighbors(edit self, of: BucketId) -> List<Neighbor> {
 
     if is_sparse(size + bucket.samples.size, @capacity) {
       neighbors.push(Neighbor { id, bucket, edge })
+    } else if not is_sparse(bucket.samples.size, @capacity) {
+      dense.add(id)
     }
   }
 
