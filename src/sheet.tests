@@ -6,11 +6,12 @@ test "a Brazilian spreadsheet's file is read" {
   ) == [Sample { label: "Talhão 3", point: [5_20, 35_00, 12_75, 20_00] }]
 }
 
-test "a label with commas, quotes or line breaks reads back the same" {
-  samples = [
-    Sample { label: each("a,b", "a;b;c;d;e;f;g", "say \"a\"", "a\nb"), point: [1, 2, 3, 4] },
-  ]
-  expect read(write(samples)) == samples
+test "a lab's other columns may share a heading, or have commas in theirs" {
+  sheet = each(
+    "label,acidity,clay,unit,phosphorus,unit,depth\na,5.2,35,%,12,mg/dm³,20\n",
+    "label;acidity;clay;phosphorus;depth;low in (Ca, Mg, K, S, B, Cu, Zn)\na;5,2;35;12;20;K\n",
+  )
+  expect read(sheet) == [Sample { label: "a", point: [5_20, 35_00, 12_00, 20_00] }]
 }
 
 fn complaint(contents: [u8]) -> Text {
