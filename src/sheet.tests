@@ -14,6 +14,36 @@ test "a lab's other columns may share a heading, or have commas in theirs" {
   expect read(sheet) == [Sample { label: "a", point: [5_20, 35_00, 12_00, 20_00] }]
 }
 
+table Piece | text: Str {
+  word      | "unit"
+  digit     | "1"
+  space     | " "
+  comma     | ","
+  semicolon | ";"
+  tab       | "\t"
+  bar       | "|"
+  quote     | "\""
+  newline   | "\n"
+}
+
+fn text_of(pieces: [Piece]) -> Text { pieces.map(piece => Text(piece.text)).join("") }
+
+data OtherColumn { place: u8, heading: List<Piece>, cell: List<Piece> }
+
+test "other columns make no difference, whatever they hold" (others: List<OtherColumn>) {
+  var headings = column_names(), cells: List<Text> = ["a", "5,2", "35", "12.75", "20"]
+  for other in others {
+    at = other.place % (headings.size + 1)
+    headings.insert(at, text_of(other.heading))
+    cells.insert(at, text_of(other.cell))
+  }
+
+  var writer = csv.Writer.for_programs(each(',', ';', '\t', '|'))
+  writer.write_row(headings)
+  writer.write_row(cells)
+  expect read(writer.take_text()) == [Sample { label: "a", point: [5_20, 35_00, 12_75, 20_00] }]
+}
+
 fn complaint(contents: [u8]) -> Text {
   _ = read(contents) catch e { return e.message }
   "none"
@@ -24,5 +54,9 @@ test complaint {
   "label,acidity,clay,depth\n" => "the CSV has no column named phosphorus"
   [0xff]                       => "the CSV isn't UTF-8"
   "{header}\"a,1,2,3,4\n"      => "line 2: a quote isn't closed"
+  "{header}a,5,2,35,12,20\n"   => "line 2: a row has a different number of cells than the header"
+  "{header}a,5,35,12\n"        => "line 2: a row has a different number of cells than the header"
+  "Clay,{header}"              => "line 1: two columns have the same name"
+  "\"label\";\"pH\"\n"         => "the CSV has no column named acidity"
   header                       => "none"
 }
