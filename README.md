@@ -37,7 +37,7 @@ no damage found
   `delete` also take `--label`, and `delete --all` removes everything. An option can be given once.
 - A number has at most two decimal places, after a point or a comma.
 - `import` reads UTF-8 CSV with commas or semicolons, or standard input for `-`. It finds the five
-  columns by name. One bad row stops the whole import.
+  columns by name, and ignores any others. One bad row stops the whole import.
 - A search prints its samples on standard output, and the buckets that it read on standard error.
 - The exit code is 1 for trouble with a file, 2 for invalid input and 3 for a damaged grid file.
 

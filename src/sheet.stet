@@ -10,8 +10,7 @@ fn column_names() -> List<Text> {
 
 pub data InvalidSheet { message: Text }
 
-// Columns are found by name, and others are ignored. The separator is a semicolon in files from a
-// Brazilian spreadsheet, so it's guessed.
+// Columns are found by name, and others are ignored.
 pub fn read(contents: [u8]) -> List<Sample> {
   text = contents.utf8() else fail InvalidSheet { message: "the CSV isn't UTF-8" }
   read_rows(text) catch csv.ParseError(e) {
@@ -19,14 +18,40 @@ pub fn read(contents: [u8]) -> List<Sample> {
   }
 }
 
+// A Brazilian spreadsheet writes semicolons. The tab is first so that it wins a tie, since under
+// another separator it would be trimmed off as a space.
+const separators: [csv.Separator; 4] = ['\t', ',', ';', '|']
+
+// The one that finds the most of the five columns in the header.
+fn separator_of(text: Str) -> csv.Separator {
+  separators.max_by(separator => {
+    var reader = csv.reader(text, separator)
+    headings = read_headings(edit reader) catch _ { return -1 }
+    column_names().count(name => headings.has(name))
+  }) else panic("there are separators")
+}
+
+fn read_headings(edit reader: csv.Reader) -> List<Text> {
+  if reader.next() { reader.row.map(cell => cell.trim().lower_ascii()) } else { [] }
+}
+
 fn read_rows(text: Str) -> List<Sample> {
-  var reader = csv.named_reader(text, csv.guess_separator(text))
-  reader.rename_columns(name => name.trim().lower_ascii())
-  columns = column_names().map(name => reader.names.find(name)
+  var reader = csv.reader(text, separator_of(text))
+  headings = read_headings(edit reader)
+  if column_names().any(name => headings.count(heading => heading == name) > 1) {
+    fail csv.ParseError { line: reader.line, kind: :duplicate_column }
+  }
+
+  columns = column_names().map(name => headings.find(name)
     else fail InvalidSheet { message: "the CSV has no column named {name}" })
 
   var samples = List<Sample>()
   while reader.next() {
+    // A decimal comma that isn't quoted would move every later cell to the wrong column.
+    if reader.row.size != headings.size {
+      fail csv.ParseError { line: reader.line, kind: :wrong_cell_count }
+    }
+
     parsed = sample.parse(
       reader.row[columns[0]],
       measurement => reader.row[columns[1 + Int(measurement)]],

@@ -6,10 +6,11 @@ test "a Brazilian spreadsheet's file is read" {
   ) == [Sample { label: "Talhão 3", point: [5_20, 35_00, 12_75, 20_00] }]
 }
 
-test "a lab's other columns may share a heading, or have commas in theirs" {
+test "a lab's other columns may share a heading, or have separators in theirs" {
   sheet = each(
     "label,acidity,clay,unit,phosphorus,unit,depth\na,5.2,35,%,12,mg/dm³,20\n",
     "label;acidity;clay;phosphorus;depth;low in (Ca, Mg, K, S, B, Cu, Zn)\na;5,2;35;12;20;K\n",
+    "label\t;\tacidity\t;\tclay\t;\tphosphorus\t;\tdepth\na\t\t5.2\t\t35\t\t12\t\t20\n",
   )
   expect read(sheet) == [Sample { label: "a", point: [5_20, 35_00, 12_00, 20_00] }]
 }
