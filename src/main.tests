@@ -75,6 +75,22 @@ test "spaces around a label are dropped, wherever it's given" with scenarios {
   })
 }
 
+test "a label that isn't UTF-8 is refused by add, as it is by import" with scenarios {
+  latin_1 = concat(["Talh", [0xe3], "o"])
+  with_grid(() => {
+    write_file("in.csv", concat([header, latin_1, ",5,5,5,5\n"]))
+    expect_refusal("db import in.csv", 2, "the CSV isn't UTF-8")
+    expect_refusal(
+      add_command(system.decode_file_name(latin_1), ["5", "5", "5", "5"]),
+      2,
+      "the label isn't UTF-8",
+    )
+
+    expect_output(add_command("Talhão", ["5", "5", "5", "5"]), "added 1 sample\n")
+    expect run_command("db search --clay 5").stdout == "{header}Talhão,5,5,5,5\n"
+  })
+}
+
 test "each option of search and delete is about its own measurement" with scenarios {
   option = each("--acidity 6.1", "--clay 55", "--phosphorus 30", "--depth 40")
   with_grid(() => {
