@@ -34,7 +34,8 @@
 ## Other rules
 - pH is from 0 to 14, clay is from 0 to 100, and nothing is negative. A third decimal place is
   refused, even a zero, since 1.200 may mean twelve hundred.
-- A label can't be blank. Spaces around a label, or around a sample's number, are dropped.
+- A label has to be UTF-8, and can't be blank. Spaces around a label, or around a sample's number,
+  are dropped.
 - A search lists samples by label, and then by acidity, clay, phosphorus and depth.
 - Labels aren't indexed, so `--label` by itself reads every bucket.
 - A sample that's exactly on a line belongs above it.

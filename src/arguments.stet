@@ -1,9 +1,10 @@
 // The command line. The comments here are its help.
 import cli
+import system
 import ./block { Block }
 import ./bucket { Capacity, Query }
 import ./range { Range }
-import ./sample { Sample }
+import ./sample { InvalidSample, Sample }
 
 // Keeps soil samples in a grid file in FOLDER, and finds them by any mix of their measurements.
 pub data Arguments { folder: cli.File, command: Command }
@@ -66,7 +67,9 @@ Delete is cli.Cli {
   depth as "--depth RANGE"
 }
 
-pub fn Measured.sample(self, label: Str) -> Sample {
+pub fn Measured.sample(self, argument: Str) -> Sample {
+  typed = system.raw_name_bytes(argument)
+  label = typed.utf8() else fail InvalidSample.label_not_utf8
   sample.parse(label, measurement => match measurement {
     :acidity => @acidity
     :clay => @clay

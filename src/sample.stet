@@ -19,11 +19,12 @@ pub type Point = [Value; axis_count]
 
 pub data Sample { label: Text, point: Point }
 
-pub type InvalidSample = blank_label | bad_value(Measurement, Text)
+pub type InvalidSample = blank_label | label_not_utf8 | bad_value(Measurement, Text)
 
 pub fn InvalidSample.message(self) -> Text {
   match self {
     :blank_label => "the label is blank"
+    :label_not_utf8 => "the label isn't UTF-8"
     :bad_value(measurement, text) =>
       "{measurement.name} has to be {measurement.expected}, with at most two decimal places, "
         + "but it's \"{text}\""
