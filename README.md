@@ -68,8 +68,9 @@ bucket's rectangular block.
 - Each line that's drawn, in a redrawn grid too, is at a value that one of the grid's samples has.
 - Two buckets merge only into a rectangular block that covers exactly what they covered, and the
   two halves of a split block are never refused for their shape.
-- A commit doesn't write or cut the page file until the journal is saved, and doesn't remove the
-  journal until the page file has been synced. `search`, `show` and `check` write to no file.
+- A commit that changes any page succeeds only if the journal was saved. It doesn't write or cut the
+  page file until then, and doesn't remove the journal until what it wrote there has been synced.
+- `search`, `show` and `check` write to no file.
 
 The first three stop at the pager. They're about one open grid, and calls that succeed. They take
 for granted that a saved record reads the same each time, and that a page which holds a bucket isn't

@@ -214,6 +214,11 @@ pub fn Pager.commit(take self) -> Committed {
   claim before io.File.write_at(_, _, _) { Journal.save returned _ }
   claim before io.File.resize(_, _) { Journal.save returned _ }
   claim before io.remove(_, _) { io.File.sync returned _ }
+  claim before io.remove(_, _) {
+    after io.File.write_at(_, _, _) returned _ { io.File.sync returned _ }
+  }
+
+  claim if succeeds and not (old @journal.pages).is_empty() { Journal.save returned _ }
 
   if @journal.pages.is_empty() { return :in_place }
   @put_space()
