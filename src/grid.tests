@@ -64,14 +64,43 @@ fn expect_insert(edit grid: Grid, edit model: Set<Sample>, sample: Sample) {
   }
 }
 
+// Each bucket that lost samples has merged as far as it may, and none has merged too far.
+fn expect_merges(earlier: [BucketRead], later: [BucketRead], capacity: Capacity) {
+  for read in later {
+    parts = earlier.filter(part => read.block.contains(part.block.low))
+    expect parts.size == 1 or may_share(read.sample_count, capacity)
+    if parts.all(part => part.match_count == 0) {
+      expect parts.size == 1
+      continue
+    }
+
+    for other in later.filter(other => read.block.join(other.block) is not none) {
+      expect not may_share(read.sample_count + other.sample_count, capacity)
+    }
+  }
+}
+
+// The model's rule for how few samples it takes to merge.
+fn may_share(sample_count: Int, capacity: Capacity) -> Bool {
+  sample_count <= max(capacity * 70 / 100, 1)
+}
+
 fn expect_remove(edit grid: Grid, edit model: Set<Sample>, query: Query) {
   old_lines = grid.layout().lines
+  old_buckets = grid.search(all_samples).buckets_read.map(read => BucketRead {
+    ..read,
+    match_count: grid.bucket(read.id).samples.count(sample => is_wanted(query, sample)),
+  })
+
   grid.reshaping = Reshaping {}
   expect grid.remove(query) == model.count(sample => is_wanted(query, sample))
   model.retain(sample => not is_wanted(query, sample))
 
+  buckets = grid.search(all_samples).buckets_read
+  if not grid.reshaping.is_redrawn { expect_merges(old_buckets, buckets, grid.capacity) }
+
   // No line is left that isn't some bucket's edge.
-  edges = grid.search(all_samples).buckets_read.flat_map(read => read.block.edges())
+  edges = buckets.flat_map(read => read.block.edges())
   expect Set.of(edges) == Set.of(grid.layout().lines)
 
   // A redrawn grid takes its lines from the samples that are left. Otherwise no line is new.
