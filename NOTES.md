@@ -3,17 +3,30 @@
 ## Open questions about the spec
 - **What identifies a sample?** The spec gives it no key. Here it has a label, which needn't be
   unique, since one core gives samples at several depths. Two samples with the same label and the
-  same four measurements are one sample, so it's safe to repeat an import.
+  same four measurements are one sample, so it's safe to repeat an import. A lab's repeat test
+  that gives the very same results needs a label of its own, or it's skipped.
 - **What about more samples with identical measurements than a bucket holds?** No line can divide
   them, so their bucket grows past its capacity. Refusing them would lose real data.
 - **Which units?** Acidity is pH, clay is a percentage, phosphorus is in mg/dm³ and depth is in cm.
 - **May a full bucket ever go undivided, to save space?** The spec says that it splits, so it does.
   But the directory has a cell for every combination of intervals, and it swells if the samples
-  force many lines on every scale. That takes many samples that tie on three measurements, for each
-  choice of the fourth. Made-up data of that kind took 60 MB for 20,000 samples, and 700 MB and
-  20 seconds for 40,000. Three million tightly correlated samples, with such ties at the ends of
-  their scales, hadn't imported after 40 seconds and 2.6 GB. A larger `--capacity` needs fewer lines.
-  The cure would be overflow pages, or a directory of two levels.
+  force many lines on every scale. Likely data can do that: measurements that rise and fall
+  together, or a 0 entered for each test that wasn't run. A larger `--capacity` needs fewer lines,
+  but can only be set by `create`. The cure would be overflow pages or a directory of two levels,
+  and the spec describes neither. These imports were of made-up samples:
+
+  | Samples | Capacity | Import | File |
+  |-|-|-|-|
+  | 1,000,000, with 40% of pH, clay and phosphorus entered as 0 | 128 | 14 s | 395 MB |
+  | the same | 1,024 | 1 s | 26 MB |
+  | 30,000 of the same | 4 | 20 s | 642 MB |
+  | 1,000,000, tightly correlated, with ties at the ends of the scales | 128 | stopped at 40 s | |
+  | the same | 1,024 | 1 s | 42 MB |
+  | 100,000, correlated, with no such ties | 4 | 7 s | 452 MB |
+
+- **Are labels that look alike the same label?** Here they're compared byte for byte, once ASCII
+  spaces are dropped. So `--label Talhão` misses one whose ã is an a and a combining tilde, or that
+  ends in a no-break space. Treating them alike would make some stored samples into one.
 - **Is a file that's out of date as a whole damaged?** It can't be told from a restored backup, so
   it isn't. Page 0 says which version of each other page is current. If page 0 and every changed
   page that a search reads are all from one earlier moment, the search answers as of that moment.
@@ -48,8 +61,10 @@
   has held since it was last drawn, the grid is drawn afresh from those that are left.
 - The page file never shrinks. Freed pages are blanked, and used again.
 - A grid file from before pages had stamps is read as it is, and each page gets its stamp when it's
-  next written. Until then, an older copy of that page isn't noticed. Once a grid file has been
-  changed, a build from before stamps refuses it as damaged.
+  next written. Until then, a search doesn't notice an older copy of that page. To stamp them all,
+  import what `search` prints into a new folder. Once a grid file has been changed, a build from
+  before stamps refuses it as damaged.
+- The folder may be a symbolic link, but `grid.pages` may not be one that leads out of it.
 - A change waits for other commands on the same folder. Searches run side by side.
 - If a change reaches the journal but not the pages, as on a full disk, it succeeds with a warning.
   If a command fails or is killed without confirming, it's safe to run it again.

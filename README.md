@@ -41,7 +41,9 @@ no damage found
 - A search prints its samples on standard output, and the buckets that it read on standard error.
 - The exit code is 1 for trouble with a file, 2 for invalid input and 3 for a damaged grid file.
 
-A million samples import in about a second, using 190 MB of memory, and take 46 MB on disk.
+A million typical samples import in about a second, using 190 MB of memory, and take 46 MB on disk.
+Measurements that often tie or closely follow each other can cost ten times that, or much more, and
+so can a small capacity like the example's. For those, use `--capacity 1024`. NOTES.md has figures.
 
 ## How it works
 | Files in src/ | Job |
