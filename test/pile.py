@@ -1,16 +1,16 @@
 #!/usr/bin/env python3
-"""Deletes the samples around a pile of identical ones, which shouldn't cost much more than adding."""
-import os
+"""Checks that deleting around a pile of identical samples costs little more than adding did."""
 import random
+import resource
 
 from soil import as_csv, expect_search, run
 
 
 def processor_seconds(*arguments, input=None):
-    before = os.times()
+    before = resource.getrusage(resource.RUSAGE_CHILDREN)
     run(*arguments, input=input)
-    after = os.times()
-    return after.children_user + after.children_system - before.children_user - before.children_system
+    after = resource.getrusage(resource.RUSAGE_CHILDREN)
+    return after.ru_utime + after.ru_stime - before.ru_utime - before.ru_stime
 
 
 rng = random.Random(1)
