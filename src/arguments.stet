@@ -29,20 +29,22 @@ pub data Measured {
   depth: Text,       // cm
 }
 
+pub type DepthRange = Range where it.low != sample.blank, "can't be none, since no depth is blank"
+
 pub data Search {
   acidity: Range?,  // LOW..HIGH, LOW.., ..HIGH or one number. The ends are included
-  clay: Range?,
+  clay: Range?,     // for blank results, give none, or start the range with none
   phosphorus: Range?,
-  depth: Range?,
+  depth: DepthRange?,
   label: Text?,   // only samples with this label
   buckets: Bool,  // list each bucket that was read
 }
 
 pub data Delete {
   acidity: Range?,  // LOW..HIGH, LOW.., ..HIGH or one number. The ends are included
-  clay: Range?,
+  clay: Range?,     // for blank results, give none, or start the range with none
   phosphorus: Range?,
-  depth: Range?,
+  depth: DepthRange?,
   label: Text?,  // only samples with this label
   all: Bool,     // remove every sample
 }

@@ -1,15 +1,36 @@
 // Rectangular blocks of measurements. A bucket covers one, and a search asks for one.
-import ./sample { Axis, Point, Value, axis_count, max_value }
+import bytes { Bytes }
+import ./sample { Axis, Point, Value, axis_count, blank, max_value }
 
 // Both ends are included. The ends are values and not cell numbers, so a block stays as it is when
 // a dividing line is drawn through it.
 pub data Block { low: Point, high: Point }
   where every axis in 0..axis_count { low[axis] <= high[axis] }
 
+pub Block is Bytes {
+  version = 2
+
+  // A block that reached the bottom of a scale still does.
+  fn upgrade(take old: BlockV1) -> Block {
+    var low = old.low
+    for axis in 0..axis_count {
+      if low[axis] == 0 { low[axis] = blank }
+    }
+
+    Block { low, high: old.high }
+  }
+}
+
+// From before blanks, when each scale started at 0.
+data BlockV1 { low: Point, high: Point }
+  where every axis in 0..axis_count { low[axis] <= high[axis] }
+
+pub BlockV1 is Bytes
+
 // A dividing line. A point that's exactly on it belongs to the upper side.
 pub data Line { axis: Axis, value: Value }
 
-pub const everything = Block { low: [0; axis_count], high: [max_value; axis_count] }
+pub const everything = Block { low: [blank; axis_count], high: [max_value; axis_count] }
 
 pub fn Block.around(point: Point) -> Block { Block { low: point, high: point } }
 
@@ -17,7 +38,7 @@ pub fn Block.around(point: Point) -> Block { Block { low: point, high: point } }
 pub fn Line.plane(self) -> Block {
   claim every axis in 0..axis_count {
     (result.low[axis], result.high[axis])
-      == if axis == @axis { (@value, @value) } else { (0, max_value) }
+      == if axis == @axis { (@value, @value) } else { (blank, max_value) }
   }
 
   var low = everything.low, high = everything.high
@@ -44,7 +65,7 @@ pub fn Block.is_crossed_by(self, line: Line) -> Bool {
 pub fn Block.edges(self) -> List<Line> {
   var edges = List<Line>()
   for axis in 0..axis_count {
-    if @low[axis] > 0 { edges.push(Line { axis, value: @low[axis] }) }
+    if @low[axis] > blank { edges.push(Line { axis, value: @low[axis] }) }
     if @high[axis] < max_value { edges.push(Line { axis, value: @high[axis] + 1 }) }
   }
 

@@ -1,6 +1,7 @@
 // The directory says which bucket each cell belongs to. Its pages are read when they're needed.
 part proofs/erasing
 
+import bytes { Bytes }
 import ./block { Block, Line }
 import ./layout { Cell, Layout, point_below }
 import ./page { Damaged, PageNumber, max_body_size }
@@ -21,6 +22,17 @@ pub type Directory { pub readonly layout: Layout, pages: List<DirectoryPage> }
 
 // What it takes to open the directory again.
 pub data Outline { lines: List<Line>, pages: List<PageNumber> }
+
+// A build from before blanks would panic at a line at 0. The version makes it refuse the file.
+pub Outline is Bytes {
+  version = 2
+
+  fn upgrade(take old: OutlineV1) -> Outline { Outline { lines: old.lines, pages: old.pages } }
+}
+
+data OutlineV1 { lines: List<Line>, pages: List<PageNumber> }
+
+pub OutlineV1 is Bytes
 
 // A proof can't know what's on disk. So the claims here are about any records that the pager might
 // hold, and apply if its answers agree with them.

@@ -52,7 +52,8 @@ fn Column.of(bucket: Bucket, axis: Axis) -> Column {
   Column { axis, values: bucket.samples.map(sample => sample.point[axis]).sorted() }
 }
 
-fn Column.spread(self) -> Int { @values[@values.size - 1] - @values[0] }
+// From a blank to the highest value is more than an Int holds.
+fn Column.spread(self) -> i128 { i128(@values[@values.size - 1]) - @values[0] }
 
 // How many samples the emptier side of a line would get.
 fn smaller_side(values: [Value], line: Value) -> Int {

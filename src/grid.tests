@@ -1,11 +1,11 @@
 import random
 import system { FakeDisk }
-import ./sample { max_value }
+import ./sample { blank, max_value }
 
 with Fs, Disk, FileInfo, FileControl = FakeDisk.new()
 
 // With few values, samples often tie, and ranges often end on a line.
-type Small = Int where 0 <= it <= 5
+type Small = Int where blank <= it <= 5
 type Label = a | b | c
 data SmallSample { label: Label, values: [Small; 4] }
 data SmallQuery { ends: [(Small, Small)?; 4], label: Label? }
@@ -158,6 +158,13 @@ test "samples with the same measurements stay together, over several pages" {
   _ = grid.insert(Sample { label: "other", point: [4, 4, 4, 3] })
   grid = reopened(grid)
   expect grid.search(all_samples).buckets_read.map(read => read.sample_count) == [1, 500]
+}
+
+test "a line at a stored number divides it from a blank, even at the ends of the scale" {
+  value = each(0, max_value)
+  var grid = reopened(grid_of(1, [[1, 1, blank, 1], [1, 1, value, 1]]))
+  expect grid.layout().lines == [Line { axis: 2, value }]
+  expect grid.search(all_samples).buckets_read.map(read => read.sample_count) == [1, 1]
 }
 
 fn scattered(count: Size, seed: u64) -> List<Sample> {

@@ -6,7 +6,7 @@
 part proofs/addresses, proofs/cells
 
 import ./block { Block, Line }
-import ./sample { Axis, Point, Value, axis_count, max_value }
+import ./sample { Axis, Point, Value, axis_count, blank, max_value }
 import ./scale { Scale }
 
 // An interval of each scale.
@@ -34,7 +34,7 @@ pub type Layout {
 spec fn are_lines_of(lines: [Line], scales: [Scale]) -> Bool {
   opaque
   scales.size == axis_count and every line: Line {
-    scales[line.axis].starts.has(line.value) == (line.value == 0 or lines.has(line))
+    scales[line.axis].starts.has(line.value) == (line.value == blank or lines.has(line))
   }
 }
 
@@ -77,7 +77,7 @@ pub fn Layout.interval_count(self, axis: Axis) -> Int { @scales[axis].starts.siz
 
 pub fn Layout.has_line(self, line: Line) -> Bool {
   claim result == @scales[line.axis].starts.has(line.value)
-  claim result == (line.value == 0 or @lines.has(line))
+  claim result == (line.value == blank or @lines.has(line))
 
   scale = @scales[line.axis]
   scale.starts[scale.interval_of(line.value)] == line.value
@@ -92,7 +92,7 @@ pub spec fn Layout.kept_half(self, cell: Cell, line: Line) -> Cell {
 }
 
 pub fn Layout.draw(edit self, line: Line) {
-  claim @has_line(line) and line.value > 0 and @lines == old @lines + [line]
+  claim @has_line(line) and line.value > blank and @lines == old @lines + [line]
 
   // A cell that the line cuts leaves its address to its lower half. No other cell moves.
   claim every point: Point {
@@ -188,7 +188,7 @@ pub spec fn Layout.fits(self, block: Block) -> Bool {
 
 pub spec fn point_below(point: Point, axis: Axis) -> Point {
   var below = point
-  below[axis] = max(point[axis] - 1, 0)
+  below[axis] = max(point[axis] - 1, blank)
   below
 }
 

@@ -1,4 +1,4 @@
-type SmallValue = Int where 1 <= it <= 5
+type SmallValue = Int where 0 <= it <= 5
 type Drawn = List<(Axis, SmallValue)> where it.size <= 14
 
 fn distinct_lines(drawn: Drawn) -> List<Line> {

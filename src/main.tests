@@ -43,7 +43,7 @@ test "a search prints the matching samples, and the buckets that it read" with s
     expect run_command("db search --acidity 5.2.. --depth ..20 --buckets") == CommandResult {
       stdout: "{header}b,5.2,35,12,20\n",
       stderr: "found 1 sample, read 1 of 2 buckets\n"
-        + "bucket 4: 1 of 2 samples in acidity 5.2.., clay 0.., phosphorus 0.., depth 0..\n",
+        + "bucket 4: 1 of 2 samples in acidity 5.2.., clay none.., phosphorus none.., depth 0..\n",
     }
 
     expect run_command("db search --clay 20").stdout == "{header}a,4.5,20,3.5,20\n"
@@ -206,6 +206,27 @@ test "a grid file from before there were stamps can be read and changed" with sc
   })
 }
 
+// What the last release before blanks wrote for these rows, in buckets of capacity 2.
+const pages_before_blanks: [u8] = embed "golden/before_blanks.pages"
+const rows_before_blanks = "a,0,0,0,0\nb,0.01,0,4,20\nc,0.01,30,0,20\nd,0.01,30,8,40\n"
+
+test "a grid file from before blanks keeps its zeros, and its blocks reach none" with scenarios {
+  with_grid(() => {
+    write_file("db/grid.pages", pages_before_blanks)
+    expect_output("db check", "no damage found\n")
+    expect run_command("db search --buckets") == CommandResult {
+      stdout: "{header}{rows_before_blanks}",
+      stderr: "found 4 samples, read 3 of 3 buckets\n"
+        + "bucket 2: 1 of 1 sample in acidity none..0, clay none.., phosphorus none.., depth 0..\n"
+        + "bucket 4: 1 of 1 sample in acidity 0.01.., clay none..29.99, phosphorus none.., "
+        + "depth 0..\n"
+        + "bucket 5: 2 of 2 samples in acidity 0.01.., clay 30.., phosphorus none.., depth 0..\n",
+    }
+
+    expect run_command("db search --{each("acidity", "clay", "phosphorus")} none").stdout == header
+  })
+}
+
 test "a sound page that's out of date is reported, and gives no answer" with scenarios {
   with_more_to_import(() => {
     if each(true, false) { write_file("db/grid.pages", unstamped_pages) }
@@ -274,6 +295,21 @@ test "mistakes are refused" with scenarios {
     expect_refusal(add_command("' '", ["5", "1", "1", "1"]), 2, "the label is blank")
     expect run_command("db search --clay 6..5").exit_code == 2
     expect run_command("other create --capacity 0").exit_code == 2
+  })
+}
+
+test "none is refused for depth, and after the dots" with scenarios {
+  command = each("search", "delete")
+  with_grid(() => {
+    for range in ["none", "none..", "none..20"] {
+      expect_refusal(
+        "db {command} --depth {range}",
+        2,
+        "--depth: can't be none, since no depth is blank (see --help)",
+      )
+    }
+
+    expect run_command("db {command} --clay ..none").exit_code == 2
   })
 }
 

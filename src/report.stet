@@ -46,13 +46,15 @@ fn bucket_line(read: BucketRead) -> Text {
   "bucket {read.id}: {read.match_count} of {samples(read.sample_count)} in {block_text(read.block)}"
 }
 
+// No depth is blank, so that scale is shown from 0.
 fn block_text(block: Block) -> Text {
-  List
-    .filled_by(
-      sample.axis_count,
-      axis => "{Measurement.all[axis].name} {Range { low: block.low[axis], high: block.high[axis] }}",
-    )
-    .join(", ")
+  var parts = List<Text>()
+  for axis, measurement in Measurement.all {
+    range = Range { low: max(block.low[axis], measurement.lowest), high: block.high[axis] }
+    parts.push("{measurement.name} {range}")
+  }
+
+  parts.join(", ")
 }
 
 pub fn shape(grid: Grid) -> Text {

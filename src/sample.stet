@@ -1,15 +1,23 @@
 // A soil sample, and its measurements as people write them.
 
 // A measurement in hundredths of its unit, so that comparisons are exact.
-pub type Value = Int where 0 <= it
+pub type Number = Int where 0 <= it
+
+// A number, or else `blank`.
+pub type Value = Int where -1 <= it
+
+// A result that the lab hasn't given. It lies just below 0, so the grid treats it like any value.
+pub const blank: Value = -1
+
+pub const blank_word = "none"
 
 pub const max_value: Value = Int.max_value()
 
-pub table Measurement | highest: Value | expected: Str {
-  acidity             | 14_00          | "a pH from 0 to 14"
-  clay                | 100_00         | "a percentage from 0 to 100"
-  phosphorus          | max_value      | "0 or more mg/dm³"
-  depth               | max_value      | "0 or more cm"
+pub table Measurement | lowest: Value | highest: Value | expected: Str {
+  acidity             | blank         | 14_00          | "a pH from 0 to 14"
+  clay                | blank         | 100_00         | "a percentage from 0 to 100"
+  phosphorus          | blank         | max_value      | "0 or more mg/dm³"
+  depth               | 0             | max_value      | "0 or more cm"
 }
 
 // The grid treats the measurements alike, and knows each only by its position in the table.
@@ -49,13 +57,13 @@ const decimal_marks = ascii_set(".,")
 
 // Reads a number with a decimal point or a decimal comma. A third decimal place is refused even if
 // it's a zero, because in Brazil 1.200 means twelve hundred.
-pub fn parse_value(text: Str) -> Value? {
+pub fn parse_value(text: Str) -> Number? {
   (whole, after_mark) = text.cut_in(decimal_marks)
   fraction = after_mark else "0"
   if whole.is_empty() or not 1 <= fraction.size <= 2 { return none }
-  Value.of(try "{whole}{fraction.pad_end(2, '0')}".parse_digits(10))
+  Number.of(try "{whole}{fraction.pad_end(2, '0')}".parse_digits(10))
 }
 
-pub fn value_text(value: Value) -> Text {
+pub fn value_text(value: Number) -> Text {
   "{value / 100}.{(value % 100).zero_pad(2)}".without_trailing_zeros()
 }

@@ -21,7 +21,7 @@ test value_text {
   20_00 => "20"
 }
 
-test "a printed value reads back the same" (value: Value) {
+test "a printed value reads back the same" (value: Number) {
   expect parse_value(value_text(value)) == value
 }
 

@@ -1,14 +1,14 @@
 // One measurement's scale, cut into intervals by its dividing lines.
-import ./sample { Value }
+import ./sample { Value, blank }
 
 // An interval runs from its start to just below the next one's. Each start but the first is a line.
 pub type Scale { pub readonly starts: List<Value> }
-  claim @starts.size > 0 and @starts[0] == 0
+  claim @starts.size > 0 and @starts[0] == blank
   claim every j in 0..@starts.size {
     every i in 0..j { @starts[i] < @starts[j] }
   }
 
-pub fn Scale.new() -> Scale { Scale { starts: [0] } }
+pub fn Scale.new() -> Scale { Scale { starts: [blank] } }
 
 pub fn Scale.interval_of(self, value: Value) -> Int {
   claim 0 <= result < @starts.size

@@ -40,7 +40,7 @@ pub proof fn everything_touches_each_cell(layout: Layout) {
   }
 
   prove every axis in 0..axis_count {
-    layout.scales[axis].interval_of(0) == 0
+    layout.scales[axis].interval_of(blank) == 0
       and layout.scales[axis].interval_of(max_value) == layout.scales[axis].starts.size - 1
   }
 }
@@ -53,7 +53,7 @@ pub proof fn plane_touches_one_slab(layout: Layout, line: Line) {
   }
 
   prove every axis in 0..axis_count {
-    layout.scales[axis].interval_of(0) == 0
+    layout.scales[axis].interval_of(blank) == 0
       and layout.scales[axis].interval_of(max_value) == layout.scales[axis].starts.size - 1
   }
 }
@@ -65,10 +65,14 @@ pub proof fn step_down(layout: Layout, point: Point, line: Line) {
   spec cell = layout.cell_at(point)
   claim cell[line.axis] == layout.scales[line.axis].interval_of(line.value)
   claim layout.cell_at(point_below(point, line.axis))
-    == if line.value > 0 and layout.has_line(line) { layout.kept_half(cell, line) } else { cell }
+    == if line.value > blank and layout.has_line(line) {
+      layout.kept_half(cell, line)
+    } else {
+      cell
+    }
 
   scale = layout.scales[line.axis]
-  if line.value > 0 {
+  if line.value > blank {
     prove scale.interval_of(line.value - 1)
       == scale.interval_of(line.value) - if layout.has_line(line) { 1 } else { 0 }
   }
