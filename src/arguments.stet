@@ -23,10 +23,10 @@ pub data Create {
 }
 
 pub data Measured {
-  acidity: Text,     // pH
-  clay: Text,        // percent
-  phosphorus: Text,  // mg/dm³
-  depth: Text,       // cm
+  acidity: Text?,     // pH. A result that's left out or none is blank
+  clay: Text?,        // percent
+  phosphorus: Text?,  // mg/dm³
+  depth: Text,        // cm
 }
 
 pub type DepthRange = Range where it.low != sample.blank, "can't be none, since no depth is blank"
@@ -72,12 +72,8 @@ Delete is cli.Cli {
 pub fn Measured.sample(self, argument: Str) -> Sample {
   typed = system.raw_name_bytes(argument)
   label = typed.utf8() else fail InvalidSample.label_not_utf8
-  sample.parse(label, measurement => match measurement {
-    :acidity => @acidity
-    :clay => @clay
-    :phosphorus => @phosphorus
-    :depth => @depth
-  })
+  results = [@acidity, @clay, @phosphorus]
+  sample.parse(label, @depth, measurement => results[Int(measurement)]).into_sample()
 }
 
 pub fn Search.query(self) -> Query { query_of([@acidity, @clay, @phosphorus, @depth], @label) }

@@ -138,6 +138,70 @@ test "what a search prints can be imported, from a file or a pipe" with scenario
   })
 }
 
+const rows_with_blanks: List<Text> = [
+  "A,4.8,,,40\n", "A,5.1,,4,20\n", "B,5.6,38,,20\n", "B,5.6,38,0,20\n", "C,,,,20\n",
+  "D,6,55,120,20\n",
+]
+
+// Runs a test's commands beside a grid file of those rows.
+fn with_blanks(capacity: Capacity, scene: fn()) {
+  scenarios.run(main, autostart: false, () => {
+    _ = run_command("db create --capacity {capacity}")
+    write_file(
+      "lab.csv",
+      "{header}A,5.1,,4,20\nA,4.8, ,,40\nB,5.6,38,0,20\nB,5.6,38,,20\nC,,,,20\nD,6,55,120,20\n"
+        + "A,5.1,none,4,20\n,,,,\n",
+    )
+    imported = run_command("db import lab.csv")
+    expect imported.stdout.starts_with("added 6 samples, skipped 1 already stored")
+    scene()
+  })
+}
+
+test "search and delete never take a blank for a number, or a number for a blank" with scenarios {
+  cases: List<(Text, List<Int>)> = [
+    ("--phosphorus ..6", [1, 3]),
+    ("--phosphorus 0..", [1, 3, 5]),
+    ("--phosphorus 0", [3]),
+    ("--phosphorus none", [0, 2, 4]),
+    ("--phosphorus none..0", [0, 2, 3, 4]),
+    ("--phosphorus none..", [0, 1, 2, 3, 4, 5]),
+    ("--acidity none", [4]),
+    ("--clay ..40 --phosphorus none", [2]),
+    ("--depth ..20", [1, 2, 3, 4, 5]),
+  ]
+  (options, matches) = each(cases)
+  matching = matches.map(at => rows_with_blanks[at])
+  with_blanks(each(1, 128), () => {
+    expect run_command("db search {options}").stdout == header + matching.join("")
+    expect run_command("db delete {options}").stdout.starts_with("deleted {matches.size} sample")
+    expect run_command("db search").stdout
+      == header + rows_with_blanks.filter(row => not matching.has(row)).join("")
+    expect_output("db check", "no damage found\n")
+  })
+}
+
+test "add stores a blank for an option that's left out or none, apart from 0" with scenarios {
+  scenarios.run(main, autostart: false, () => {
+    _ = run_command("db create --capacity 1")
+    expect_output("db add a --depth 0", "added 1 sample\n")
+    expect_output("db add a --clay none --depth 0", "added 0 samples, skipped 1 already stored\n")
+    expect_output("db add a --clay 0 --depth 0", "added 1 sample, split 1 bucket, drew 1 line\n")
+    expect run_command(
+      "db add a {each("--clay 1", "--depth none", "--clay '' --depth 1")}"
+    ).exit_code == 2
+    expect run_command("db show").stdout.contains("\nclay lines: 0\n")
+    expect run_command("db search --buckets") == CommandResult {
+      stdout: "{header}a,,,,0\na,,0,,0\n",
+      stderr: "found 2 samples, read 2 of 2 buckets\n"
+        + "bucket 2: 1 of 1 sample in acidity none.., clay none, phosphorus none.., depth 0..\n"
+        + "bucket 4: 1 of 1 sample in acidity none.., clay 0.., phosphorus none.., depth 0..\n",
+    }
+
+    expect run_command("db search --clay ..6").stderr == "found 1 sample, read 1 of 2 buckets\n"
+  })
+}
+
 test "an import with a bad row stores nothing" with scenarios {
   with_grid(() => {
     write_file("in.csv", "{header}d,5,5,5,5\n,5,5,5,5\n")
@@ -224,6 +288,18 @@ test "a grid file from before blanks keeps its zeros, and its blocks reach none"
     }
 
     expect run_command("db search --{each("acidity", "clay", "phosphorus")} none").stdout == header
+  })
+}
+
+test "a grid file from before blanks takes them" with scenarios {
+  with_grid(() => {
+    write_file("db/grid.pages", each(pages_before_blanks, unstamped_pages))
+    before = run_command("db search").stdout
+    rows = "x,,,,0\ny,7,,0,20\nz,7,50,,20\n"
+    expect run_command("db import -", input: header + rows).exit_code == 0
+    expect run_command("db search").stdout == before + rows
+    expect run_command("db search --acidity 0.. --clay 0.. --phosphorus 0..").stdout == before
+    expect_output("db check", "no damage found\n")
   })
 }
 

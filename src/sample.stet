@@ -39,18 +39,38 @@ pub fn InvalidSample.message(self) -> Text {
   }
 }
 
-// Reads a sample from its label and the text of each measurement.
-pub fn parse(label: Str, text_of: fn(Measurement) -> Text) -> Sample {
+// The measurements before depth are the lab's results. One that wasn't given is none, which isn't
+// the same as one that was given as a blank.
+pub const result_count = 3
+pub type Results = [Value?; result_count]
+
+// What a sheet's row or a command line says about a sample.
+pub data Entry { label: Text, results: Results, depth: Number }
+
+pub fn Entry.into_sample(take self) -> Sample {
+  [acidity, clay, phosphorus] = @results
+  Sample {
+    label: @label,
+    point: [acidity else blank, clay else blank, phosphorus else blank, @depth],
+  }
+}
+
+// Reads an entry from its label, its depth and the text of each result that's given.
+pub fn parse(label: Str, depth: Str, text_of: fn(Measurement) -> Text?) -> Entry {
   if label.is_blank() { fail InvalidSample.blank_label }
-  var point: Point = [0; axis_count]
-  for axis, measurement in Measurement.all {
-    text = text_of(measurement)
-    value = parse_value(text.trim()) else fail InvalidSample.bad_value(measurement, text)
-    if value > measurement.highest { fail InvalidSample.bad_value(measurement, text) }
-    point[axis] = value
+  var results: Results = [none; result_count]
+  for axis, measurement in Measurement.all[..result_count] {
+    text = text_of(measurement) else continue
+    results[axis] = if text.trim() == blank_word { blank } else { measurement.parse(text) }
   }
 
-  Sample { label: label.trim(), point }
+  Entry { label: label.trim(), results, depth: Measurement.depth.parse(depth) }
+}
+
+fn Measurement.parse(self, text: Str) -> Number {
+  value = parse_value(text.trim()) else fail InvalidSample.bad_value(self, text)
+  if value > @highest { fail InvalidSample.bad_value(self, text) }
+  value
 }
 
 const decimal_marks = ascii_set(".,")

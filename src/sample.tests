@@ -26,7 +26,7 @@ test "a printed value reads back the same" (value: Number) {
 }
 
 fn parse_row(label: Str, values: [Str]) -> Sample {
-  parse(label, measurement => values[Int(measurement)])
+  parse(label, values[3], measurement => values[Int(measurement)]).into_sample()
 }
 
 test "a sample's label and measurements are checked" {
@@ -36,4 +36,11 @@ test "a sample's label and measurements are checked" {
   expect parse_row("a", ["14.01", "5", "5", "5"]) fails :bad_value(:acidity, "14.01")
   expect parse_row("a", ["5", "100.01", "5", "5"]) fails :bad_value(:clay, "100.01")
   expect parse_row("a", ["5", "5", "5", "deep"]) fails :bad_value(:depth, "deep")
+}
+
+test "a result may be none, and a depth may not" {
+  expect parse_row("none", ["none", " none ", "0", "20"])
+    == Sample { label: "none", point: [blank, blank, 0, 20_00] }
+  expect parse_row("a", ["5", "5", "5", each("none", "")]) fails :bad_value(:depth, _)
+  expect parse_row("a", ["5", each("None", "", "-0.01"), "5", "5"]) fails :bad_value(:clay, _)
 }

@@ -1,6 +1,6 @@
 // Samples as CSV.
 import csv
-import ./sample { Measurement, Sample, value_text }
+import ./sample { Measurement, Sample, blank, value_text }
 
 const label_column = "label"
 
@@ -31,8 +31,17 @@ fn separator_of(text: Str) -> csv.Separator {
   }) else panic("there are separators")
 }
 
+// Skips the rows that have nothing in them, and returns false if no other is left.
+fn next_row(edit reader: csv.Reader) -> Bool {
+  while reader.next() {
+    if not reader.row.all(cell => cell.is_blank()) { return true }
+  }
+
+  false
+}
+
 fn read_headings(edit reader: csv.Reader) -> List<Text> {
-  if reader.next() { reader.row.map(cell => cell.trim().lower_ascii()) } else { [] }
+  if next_row(edit reader) { reader.row.map(cell => cell.trim().lower_ascii()) } else { [] }
 }
 
 fn read_rows(text: Str) -> List<Sample> {
@@ -46,7 +55,7 @@ fn read_rows(text: Str) -> List<Sample> {
     else fail InvalidSheet { message: "the CSV has no column named {name}" })
 
   var samples = List<Sample>()
-  while reader.next() {
+  while next_row(edit reader) {
     // A decimal comma that isn't quoted would move every later cell to the wrong column.
     if reader.row.size != headings.size {
       fail csv.ParseError { line: reader.line, kind: :wrong_cell_count }
@@ -54,15 +63,20 @@ fn read_rows(text: Str) -> List<Sample> {
 
     parsed = sample.parse(
       reader.row[columns[0]],
-      measurement => reader.row[columns[1 + Int(measurement)]],
+      reader.row[columns[1 + Int(Measurement.depth)]],
+      measurement => if_filled(reader.row[columns[1 + Int(measurement)]]),
     ) catch e {
       fail InvalidSheet { message: "line {reader.line}: {e.message()}" }
     }
 
-    samples.push(parsed)
+    samples.push(parsed.into_sample())
   }
 
   samples
+}
+
+fn if_filled(cell: Str) -> Text? {
+  if cell.is_blank() { none } else { cell }
 }
 
 pub fn write(samples: [Sample]) -> Text {
@@ -70,7 +84,10 @@ pub fn write(samples: [Sample]) -> Text {
   writer.write_row(column_names())
   for sample in samples {
     writer.write_cell(sample.label)
-    for value in sample.point { writer.write_cell(value_text(value)) }
+    for value in sample.point {
+      writer.write_cell(if value == blank { "" } else { value_text(value) })
+    }
+
     writer.end_row()
   }
 

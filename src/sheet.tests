@@ -15,6 +15,19 @@ test "a lab's other columns may share a heading, or have separators in theirs" {
   expect read(sheet) == [Sample { label: "a", point: [5_20, 35_00, 12_00, 20_00] }]
 }
 
+test "a result's cell that's empty, spaces or none is a blank, which is written as an empty cell" {
+  cell = each("", "  ", "\"\"", "none", " none ")
+  samples = read("{header}a,{cell},{cell},{cell},20\nb,0,{cell},0,0\n")
+  expect samples.map(sample => sample.point) == [[blank, blank, blank, 20_00], [0, blank, 0, 0]]
+  expect write(samples) == "{header}a,,,,20\nb,0,,0,0\n"
+}
+
+test "a row with nothing in it is skipped, wherever it is and however many cells it has" {
+  empty = each(",,,,", " , ,, , ", ",", "  ", ",,,,,,,")
+  sheet = "{empty}\n{header}{empty}\na,1,2,3,4\n{empty}\n".replace(",", each(",", ";", "\t"))
+  expect read(sheet) == [Sample { label: "a", point: [1_00, 2_00, 3_00, 4_00] }]
+}
+
 table Piece | text: Str {
   word      | "unit"
   digit     | "1"
@@ -59,5 +72,8 @@ test complaint {
   "{header}a,5,35,12\n"        => "line 2: a row has a different number of cells than the header"
   "Clay,{header}"              => "line 1: two columns have the same name"
   "\"label\";\"pH\"\n"         => "the CSV has no column named acidity"
+  "{header},,,,\n,,,,20\n"     => "line 3: the label is blank"
+  "note,{header}late,,,,,\n"   => "line 2: the label is blank"
+  "{header}a,5,5,5,\n"         => "line 2: depth has to be 0 or more cm, with at most two decimal places, but it's \"\""
   header                       => "none"
 }
