@@ -1,6 +1,7 @@
-// Samples as CSV.
+// Samples, and corrections to them, as CSV.
 import csv
-import ./sample { Measurement, Sample, blank, value_text }
+import ./correction { Correction, Corrections, Name }
+import ./sample { Entry, Measurement, Sample, blank, result_count, value_text }
 
 const label_column = "label"
 
@@ -10,10 +11,29 @@ fn column_names() -> List<Text> {
 
 pub data InvalidSheet { message: Text }
 
-// Columns are found by name, and others are ignored.
 pub fn read(contents: [u8]) -> List<Sample> {
+  var samples = List<Sample>()
+  each_entry(contents, :every_result, (_, entry) => samples.push(entry.into_sample()))
+  samples
+}
+
+pub fn read_corrections(contents: [u8]) -> Corrections {
+  var corrections = Corrections {}
+  each_entry(contents, :any_result, (line, entry) => {
+    name = Name { label: entry.label, depth: entry.depth }
+    corrections.add(name, Correction { line, results: entry.results })
+  })
+
+  corrections
+}
+
+// The columns that a sheet has to have, besides label and depth.
+type Needs = every_result | any_result
+
+// Calls `visit` with each row's line and what it says.
+fn each_entry<E>(contents: [u8], needs: Needs, visit: fn(Size, take Entry) fails E) {
   text = contents.utf8() else fail InvalidSheet { message: "the CSV isn't UTF-8" }
-  read_rows(text) catch csv.ParseError(e) {
+  read_rows(text, needs, visit) catch csv.ParseError(e) {
     fail InvalidSheet { message: "line {e.line}: {e.kind.message()}" }
   }
 }
@@ -44,39 +64,55 @@ fn read_headings(edit reader: csv.Reader) -> List<Text> {
   if next_row(edit reader) { reader.row.map(cell => cell.trim().lower_ascii()) } else { [] }
 }
 
-fn read_rows(text: Str) -> List<Sample> {
+// Where a row's cells are.
+data Columns { label: Int, results: List<Int?>, depth: Int }
+
+// Columns are found by name, and others are ignored.
+fn Columns.of(headings: [Text], needs: Needs) -> Columns {
+  label = needed_column(headings, label_column)
+  results = Measurement.all[..result_count].map(measurement => match needs {
+    :every_result => some(needed_column(headings, measurement.name))
+    :any_result => headings.find(measurement.name)
+  })
+
+  if results.all(column => column is none) {
+    fail InvalidSheet { message: "the CSV has no column named acidity, clay or phosphorus" }
+  }
+
+  Columns { label, results, depth: needed_column(headings, Measurement.depth.name) }
+}
+
+fn needed_column(headings: [Text], name: Str) -> Int {
+  headings.find(name) else fail InvalidSheet { message: "the CSV has no column named {name}" }
+}
+
+fn Columns.entry(self, row: [Text]) -> Entry {
+  sample.parse(row[@label], row[@depth], measurement => {
+    cell = row[try @results[Int(measurement)]]
+    if cell.is_blank() { none } else { cell }
+  })
+}
+
+fn read_rows<E>(text: Str, needs: Needs, visit: fn(Size, take Entry) fails E) {
   var reader = csv.reader(text, separator_of(text))
   headings = read_headings(edit reader)
   if column_names().any(name => headings.count(heading => heading == name) > 1) {
     fail csv.ParseError { line: reader.line, kind: :duplicate_column }
   }
 
-  columns = column_names().map(name => headings.find(name)
-    else fail InvalidSheet { message: "the CSV has no column named {name}" })
-
-  var samples = List<Sample>()
+  columns = Columns.of(headings, needs)
   while next_row(edit reader) {
     // A decimal comma that isn't quoted would move every later cell to the wrong column.
     if reader.row.size != headings.size {
       fail csv.ParseError { line: reader.line, kind: :wrong_cell_count }
     }
 
-    parsed = sample.parse(
-      reader.row[columns[0]],
-      reader.row[columns[1 + Int(Measurement.depth)]],
-      measurement => if_filled(reader.row[columns[1 + Int(measurement)]]),
-    ) catch e {
+    entry = columns.entry(reader.row) catch e {
       fail InvalidSheet { message: "line {reader.line}: {e.message()}" }
     }
 
-    samples.push(parsed.into_sample())
+    visit(reader.line, entry)
   }
-
-  samples
-}
-
-fn if_filled(cell: Str) -> Text? {
-  if cell.is_blank() { none } else { cell }
 }
 
 pub fn write(samples: [Sample]) -> Text {

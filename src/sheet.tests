@@ -77,3 +77,34 @@ test complaint {
   "{header}a,5,5,5,\n"         => "line 2: depth has to be 0 or more cm, with at most two decimal places, but it's \"\""
   header                       => "none"
 }
+
+test "in an update's sheet, none is a blank, and an empty cell or an absent column gives nothing" {
+  sheet = "label;depth;clay;phosphorus\n A ;20,0;42,5;\n;;;\nD;20;none;0\nD;40; ;none\n"
+  expect read_corrections(sheet).by_name == Map.of_pairs([
+    (Name { label: "A", depth: 20_00 }, Correction { line: 2, results: [none, 42_50, none] }),
+    (Name { label: "D", depth: 20_00 }, Correction { line: 4, results: [none, blank, 0] }),
+    (Name { label: "D", depth: 40_00 }, Correction { line: 5, results: [none, none, blank] }),
+  ])
+}
+
+fn update_complaint(contents: [u8]) -> Text {
+  _ = read_corrections(contents) catch failure {
+    return match failure {
+      InvalidSheet(e) => e.message
+      correction.Refusal(e) => e.message()
+    }
+  }
+
+  "none"
+}
+
+test update_complaint {
+  "depth,clay\n"                          => "the CSV has no column named label"
+  "label,clay\n"                          => "the CSV has no column named depth"
+  "label,depth,pH\n"                      => "the CSV has no column named acidity, clay or phosphorus"
+  "label,depth,clay,clay\n"               => "line 1: two columns have the same name"
+  "label,depth,clay\n,20,5\n"             => "line 2: the label is blank"
+  "label,depth,clay\na,20,42,5\n"         => "line 2: a row has a different number of cells than the header"
+  "label,depth,clay\na,2,5\n\na ,2.0,5\n" => "line 4: an earlier row already names the sample with the label \"a\" and depth 2"
+  "label,depth,clay\n"                    => "none"
+}
