@@ -32,6 +32,9 @@ pub fn Bucket.add(edit self, take sample: Sample) -> Bool {
   @samples.put(sample)
 }
 
+// Returns false if the bucket didn't have this sample.
+pub fn Bucket.take_out(edit self, sample: Sample) -> Bool { @samples.swap_remove(sample) }
+
 pub fn Bucket.matching(self, query: Query) -> Set<Sample> {
   claim every sample: Sample {
     result.has(sample)

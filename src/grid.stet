@@ -1,10 +1,11 @@
 // The grid file. Open it, make any number of changes, and commit them together.
-part audit, removal, soundness, proofs/reshaping
+part audit, removal, soundness, updating, proofs/reshaping
 
 import bytes { Bytes }
 import random
 import ./block { Block, Line }
 import ./bucket { Bucket, Capacity, Query, is_sparse }
+import ./correction { Corrections }
 import ./directory { BucketId, Directory, Records, pager_holds }
 import ./divide
 import ./layout { Layout }

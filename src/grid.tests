@@ -1,6 +1,7 @@
 import random
 import system { FakeDisk }
-import ./sample { blank, max_value }
+import ./correction { Correction, Name, Refusal }
+import ./sample { Value, blank, max_value }
 
 with Fs, Disk, FileInfo, FileControl = FakeDisk.new()
 
@@ -9,7 +10,17 @@ type Small = Int where blank <= it <= 5
 type Label = a | b | c
 data SmallSample { label: Label, values: [Small; 4] }
 data SmallQuery { ends: [(Small, Small)?; 4], label: Label? }
-type Step = insert(List<SmallSample>) | remove(SmallQuery) | search(SmallQuery) | reopen
+
+// `pick` chooses which stored sample it names.
+data SmallRow { pick: u8, results: [Small?; 3] }
+
+type Step =
+  | insert(List<SmallSample>)
+  | update(List<SmallRow>)
+  | remove(SmallQuery)
+  | search(SmallQuery)
+  | reopen
+
 type SmallCapacity = Int where 1 <= it <= 5
 
 fn SmallSample.sample(self) -> Sample {
@@ -110,6 +121,56 @@ fn expect_remove(edit grid: Grid, edit model: Set<Sample>, query: Query) {
   }
 }
 
+// The model's rule for a row.
+fn with_results(sample: Sample, results: [Small?; 3]) -> Sample {
+  [acidity, clay, phosphorus, depth] = sample.point
+  Sample {
+    label: sample.label,
+    point: [results[0] else acidity, results[1] else clay, results[2] else phosphorus, depth],
+  }
+}
+
+// A row that names several samples has to be refused, and is then left out.
+fn expect_update(edit grid: Grid, edit model: Set<Sample>, rows: [SmallRow]) {
+  if model.is_empty() { return }
+  var corrections = Corrections {}, changes = Map<Sample, Sample>()
+  for line, row in rows {
+    sample = model.key_at(row.pick % model.size)
+    name = Name { label: sample.label, depth: sample.point[3] }
+    if corrections.by_name.has(name) { continue }
+    corrections.add(name, Correction {
+      line,
+      results: [row.results[0], row.results[1], row.results[2]],
+    })
+
+    if model.count(other => other.label == name.label and other.point[3] == name.depth) > 1 {
+      expect grid.update(corrections) fails Refusal { line, name, reason: :several_stored }
+      _ = corrections.by_name.swap_remove(name)
+    } else if with_results(sample, row.results) != sample {
+      changes[sample] = with_results(sample, row.results)
+    }
+  }
+
+  grid.reshaping = Reshaping {}
+  expect grid.update(corrections) == changes.size
+  model = Set.of(model.map(sample => changes.get(sample) else sample))
+  expect_search(edit grid, model, all_samples)
+
+  buckets = grid.search(all_samples).buckets_read
+  expect Set.of(buckets.flat_map(read => read.block.edges())) == Set.of(grid.layout().lines)
+  if grid.reshaping.is_redrawn { return }
+
+  // Each bucket that a sample left has merged as far as it may.
+  for read in buckets {
+    was_left = changes.any(
+      (from, to) => read.block.contains(from.point) and not read.block.contains(to.point)
+    )
+    for other in buckets.filter(other => was_left and read.block.join(other.block) is not none) {
+      expect not may_share(read.sample_count + other.sample_count, grid.capacity)
+    }
+  }
+}
+
 fn reopened(take grid: Grid) -> Grid {
   expect grid.commit() is :in_place
   var again = open("db", :writing)
@@ -124,6 +185,7 @@ test "a grid agrees with a plain set of samples" (capacity: SmallCapacity, steps
       :insert(samples) => for each in samples {
         expect_insert(edit grid, edit model, each.sample())
       }
+      :update(rows) => expect_update(edit grid, edit model, rows)
       :remove(query) => expect_remove(edit grid, edit model, query.query())
       :search(query) => expect_search(edit grid, model, query.query())
       :reopen => grid = reopened(grid)
@@ -134,6 +196,23 @@ test "a grid agrees with a plain set of samples" (capacity: SmallCapacity, steps
 
   grid = reopened(grid)
   expect_search(edit grid, model, all_samples)
+}
+
+test "updates agree with a plain set, where each sample has its own label" (
+  capacity: SmallCapacity,
+  samples: List<SmallSample>,
+  sheets: List<List<SmallRow>>,
+) {
+  var grid = create("db", capacity), model = Set<Sample>()
+  for at, each in samples {
+    expect_insert(edit grid, edit model, Sample { ..each.sample(), label: "s{at}" })
+  }
+
+  for rows in sheets {
+    expect_update(edit grid, edit model, rows)
+    grid = reopened(grid)
+    expect grid.sample_count == samples.size
+  }
 }
 
 fn grid_of(capacity: Capacity, points: [Point]) -> Grid {
@@ -267,6 +346,37 @@ test "a refused merge redraws the grid at a quarter of the peak, which earlier c
   } else {
     expect grid.reshaping == Reshaping { merges_refused: 1 } and reopened(grid).peak_count == 11
   }
+}
+
+// Gives the sample at depth 0 a new acidity.
+fn new_acidity(label: Str, acidity: Value) -> (Name, Correction) {
+  (Name { label, depth: 0 }, Correction { line: 2, results: [acidity, none, none] })
+}
+
+test "an update reshapes nothing if samples stay in their buckets, or swap between full ones" {
+  var grid = reopened(grid_of(1, [[1, 0, 0, 0], [5, 0, 0, 0]]))
+  expect grid.update(Corrections { by_name: Map.of_pairs([new_acidity("s0", 2)]) }) == 1
+  swapped = Map.of_pairs([new_acidity("s0", 6), new_acidity("s1", 1)])
+  expect grid.update(Corrections { by_name: swapped }) == 2
+  expect grid.reshaping == Reshaping {}
+}
+
+test "an update's refused merge redraws the grid only at a quarter of the peak" {
+  var grid = three_buckets()
+  is_shrunken = each(false, true)
+  grid.peak_count = if is_shrunken { 16 } else { 15 }
+
+  // It empties the bucket below acidity 5, and overfills the one above clay 8.
+  row = (Name { label: "s0", depth: 0 }, Correction { line: 2, results: [8, 9, none] })
+  expect grid.update(Corrections { by_name: Map.of_pairs([row]) }) == 1
+  expect grid.reshaping
+    == if is_shrunken {
+      Reshaping { is_redrawn: true }
+    } else {
+      Reshaping { splits: 1, lines_drawn: 1, merges_refused: 1 }
+    }
+
+  expect reopened(grid).sample_count == 4
 }
 
 test "a grid that's thinned a slice at a time stays right, and ends as one bucket" {
