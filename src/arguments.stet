@@ -13,6 +13,7 @@ pub type Command =
   | create(Create)                // start an empty grid file
   | add(label: Text, Measured)    // store one sample
   | import(file: cli.FileOrDash)  // store all the samples of a CSV file, or none
+  | update(file: cli.FileOrDash)  // change stored results as a CSV file says, all or none
   | search(Search)                // print the matching samples as CSV, and the buckets read
   | delete(Delete)                // remove the matching samples
   | show                          // print the counts and the dividing lines

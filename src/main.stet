@@ -7,6 +7,7 @@ import io
 import system
 import ./arguments { Arguments, Search }
 import ./bucket { Capacity, Query }
+import ./correction { Corrections }
 import ./directory
 import ./grid { Grid }
 import ./page { Damaged }
@@ -51,6 +52,13 @@ fn add(folder: Path, take samples: List<Sample>) -> Output {
   commit(opened, summary)
 }
 
+fn update(folder: Path, corrections: Corrections) -> Output {
+  var opened = grid.open(folder, :writing)
+  count = opened.update(corrections)
+  summary = report.updated(count, corrections.by_name.size - count, opened.reshaping)
+  commit(opened, summary)
+}
+
 fn delete(folder: Path, query: Query) -> Output {
   var opened = grid.open(folder, :writing)
   count = opened.remove(query)
@@ -83,12 +91,15 @@ fn check(folder: Path) -> Output {
   Output { text: "no damage found\n" }
 }
 
+fn read_input(file: Path?) -> List<u8> { io.reader_or_stdin(file).read_all() }
+
 fn run(arguments: Arguments) {
   folder = arguments.folder.path()
   output = match arguments.command {
     :create(options) => create(folder, options.capacity)
     :add(label, measured) => add(folder, [measured.sample(label)])
-    :import(file) => add(folder, sheet.read(io.reader_or_stdin(file.path()).read_all()))
+    :import(file) => add(folder, sheet.read(read_input(file.path())))
+    :update(file) => update(folder, sheet.read_corrections(read_input(file.path())))
     :search(options) => search(folder, options)
     :delete(options) => delete(folder, options.query())
     :show => show(folder)
@@ -110,6 +121,7 @@ fn main() -> u8 {
     return match failure {
       InvalidSample(problem) => stop(:invalid_input, problem.message())
       sheet.InvalidSheet(problem) => stop(:invalid_input, problem.message)
+      correction.Refusal(refusal) => stop(:invalid_input, refusal.message())
       Presence(:missing) => stop(:file_trouble, "{folder} has no grid file. Run create first")
       Presence(:exists) => stop(:file_trouble, "{folder} already has a grid file")
       io.Error(e) => stop(:file_trouble, e.unquoted())

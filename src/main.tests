@@ -202,6 +202,57 @@ test "add stores a blank for an option that's left out or none, apart from 0" wi
   })
 }
 
+test "an update fills, replaces and blanks results, and can be run again" with scenarios {
+  with_blanks(128, () => {
+    write_file("late.csv", "label;depth;clay;phosphorus\nA;20,0;42,5;\nD;20;none;12\nC;20;;none\n")
+    expect_output("db update late.csv", "updated 2 samples, 1 unchanged\n")
+    updated = stored_pages()
+    expect_output("db update late.csv", "updated 0 samples, 3 unchanged\n")
+    expect stored_pages() == updated
+
+    expect_output("db delete --clay ..40 --phosphorus none", "deleted 1 sample\n")
+    expect run_command("db search").stdout
+      == "{header}A,4.8,,,40\nA,5.1,42.5,4,20\nB,5.6,38,0,20\nC,,,,20\nD,6,,12,20\n"
+
+    // An import never alters a sample, so the old values come back beside the new.
+    expect_output("db import lab.csv", "added 3 samples, skipped 4 already stored\n")
+    expect run_command("db search --label D").stdout == "{header}D,6,,12,20\nD,6,55,120,20\n"
+  })
+}
+
+test "one bad row refuses a whole update" with scenarios {
+  (row, reason) = each(
+    ("B,20,5.9", "several stored samples have the label \"B\" and depth 20"),
+    ("B,20,", "several stored samples have the label \"B\" and depth 20"),
+    ("D,40,5.9", "no stored sample has the label \"D\" and depth 40"),
+    ("E,20,", "no stored sample has the label \"E\" and depth 20"),
+    ("C,20.0,5.5", "an earlier row already names the sample with the label \"C\" and depth 20"),
+    (
+      "D,20,15",
+      "acidity has to be a pH from 0 to 14, with at most two decimal places, but it's \"15\"",
+    ),
+    (
+      "D,none,5",
+      "depth has to be 0 or more cm, with at most two decimal places, but it's \"none\"",
+    ),
+  )
+  with_blanks(each(1, 128), () => {
+    before = stored_pages()
+    expect run_command("db update -", input: "label,depth,acidity\nC,20,5.5\n{row}\n")
+      == CommandResult { exit_code: 2, stderr: "soilgrid: line 3: {reason}\n" }
+    expect stored_pages() == before and read_file_bytes("db/grid.journal") is none
+  })
+}
+
+test "an update says how it reshaped the grid" with scenarios {
+  with_more_to_import(() => {
+    expect_output(
+      Change.update.command,
+      "updated 2 samples, split 1 bucket, drew 1 line, refused 1 merge that wouldn't be rectangular\n",
+    )
+  })
+}
+
 test "an import with a bad row stores nothing" with scenarios {
   with_grid(() => {
     write_file("in.csv", "{header}d,5,5,5,5\n,5,5,5,5\n")
@@ -299,6 +350,17 @@ test "a grid file from before blanks takes them" with scenarios {
     expect run_command("db import -", input: header + rows).exit_code == 0
     expect run_command("db search").stdout == before + rows
     expect run_command("db search --acidity 0.. --clay 0.. --phosphorus 0..").stdout == before
+    expect_output("db check", "no damage found\n")
+  })
+}
+
+test "a grid file from before blanks takes updates" with scenarios {
+  with_grid(() => {
+    write_file("db/grid.pages", pages_before_blanks)
+    write_file("late.csv", "label,depth,acidity,clay\nc,20,none,\nb,20,,none\n")
+    expect_output("db update late.csv", "updated 2 samples\n")
+    expect run_command("db search").stdout
+      == "{header}a,0,0,0,0\nb,0.01,,4,20\nc,,30,0,20\nd,0.01,30,8,40\n"
     expect_output("db check", "no damage found\n")
   })
 }
@@ -401,12 +463,14 @@ test "a reader that goes away ends the tool with 141" with scenarios {
 table Change | command: Str {
   add        | "db add d --acidity 7 --clay 60 --phosphorus 1 --depth 10"
   import     | "db import more.csv"
+  update     | "db update late.csv"
   delete     | "db delete --depth 20"
 }
 
 fn with_more_to_import(scene: fn()) {
   with_grid(() => {
     write_file("more.csv", "{header}e,4,70,9,20\nf,4.1,10,2,60\ng,6.5,42,80,20\n")
+    write_file("late.csv", "label,depth,acidity,clay\na,20,6,none\nb,20,,36\n")
     scene()
   })
 }
@@ -436,6 +500,10 @@ test "two commands at once act as if one ran after the other" with scenarios {
     (Change.add.command, Change.import.command),
     (Change.import.command, Change.delete.command),
     (Change.delete.command, "db search"),
+    (Change.update.command, "db search"),
+    (Change.update.command, Change.update.command),
+    (Change.update.command, Change.delete.command),
+    (Change.update.command, "db add a --depth 20"),
     ("db search", Change.import.command),
   )
   with_more_to_import(() => check_concurrent(first, second, reads: state_commands))

@@ -15,13 +15,23 @@ pub fn added(new_count: Int, repeated_count: Int, reshaping: Reshaping) -> Text 
     parts.push("skipped {repeated_count.with_commas()} already stored")
   }
 
-  if reshaping.splits > 0 { parts.push("split {buckets(reshaping.splits)}") }
-  if reshaping.lines_drawn > 0 { parts.push("drew {lines(reshaping.lines_drawn)}") }
-  "{parts.join(", ")}\n"
+  summary(parts, reshaping)
+}
+
+pub fn updated(changed_count: Int, unchanged_count: Int, reshaping: Reshaping) -> Text {
+  var parts: List<Text> = ["updated {samples(changed_count)}"]
+  if unchanged_count > 0 { parts.push("{unchanged_count.with_commas()} unchanged") }
+  summary(parts, reshaping)
 }
 
 pub fn deleted(count: Int, reshaping: Reshaping) -> Text {
-  var parts: List<Text> = ["deleted {samples(count)}"]
+  summary(["deleted {samples(count)}"], reshaping)
+}
+
+// One line, with what happened to the samples and then to the grid.
+fn summary(take parts: List<Text>, reshaping: Reshaping) -> Text {
+  if reshaping.splits > 0 { parts.push("split {buckets(reshaping.splits)}") }
+  if reshaping.lines_drawn > 0 { parts.push("drew {lines(reshaping.lines_drawn)}") }
   if reshaping.merges > 0 { parts.push("made {merges(reshaping.merges)}") }
   if reshaping.merges_refused > 0 {
     parts.push("refused {merges(reshaping.merges_refused)} that wouldn't be rectangular")
