@@ -3,7 +3,7 @@ part proofs/erasing
 
 import bytes { Bytes }
 import ./block { Block, Line }
-import ./layout { Cell, Layout, point_below }
+import ./layout { Cell, Layout, in_row, point_below }
 import ./page { Damaged, PageNumber, max_body_size }
 import ./pager { Pager }
 import ./sample { Axis, Point }
@@ -117,7 +117,7 @@ fn Directory.make_room(edit self, edit pager: Pager) {
   }
 }
 
-fn DirectoryPage.load(edit self, pager: Pager) {
+inline fn DirectoryPage.load(edit self, pager: Pager) {
   claim if succeeds { not @entries.is_empty() }
   claim every records: Records {
     if succeeds and pager_holds(records) {
@@ -132,6 +132,36 @@ fn DirectoryPage.load(edit self, pager: Pager) {
   }
 }
 
+inline fn Directory.entry(edit self, pager: Pager, address: Size) -> BucketId {
+  claim identical(@layout, old @layout)
+  claim every records: Records {
+    if succeeds and pager_holds(records) {
+      @is_same_as(old self, records) and result == entry_at(@pages, records, address)
+    }
+  }
+
+  edit page = @pages[address / entries_per_page]
+  page.load(pager)
+  page.entries.load_le32(address % entries_per_page * entry_size)
+}
+
+inline fn Directory.set_entry(edit self, pager: Pager, address: Size, bucket: BucketId) {
+  claim identical(@layout, old @layout)
+  claim every records: Records {
+    if succeeds and pager_holds(records) {
+      every other: Int {
+        entry_at(@pages, records, other)
+          == if other == address { bucket } else { entry_at(old @pages, records, other) }
+      }
+    }
+  }
+
+  edit page = @pages[address / entries_per_page]
+  page.load(pager)
+  page.entries.store_le32(address % entries_per_page * entry_size, bucket)
+  page.is_changed = true
+}
+
 fn Directory.get(edit self, pager: Pager, cell: Cell) -> BucketId {
   claim identical(@layout, old @layout) and @layout.has_cell(cell)
   claim every records: Records {
@@ -140,10 +170,7 @@ fn Directory.get(edit self, pager: Pager, cell: Cell) -> BucketId {
     }
   }
 
-  address = @layout.address(cell)
-  edit page = @pages[address / entries_per_page]
-  page.load(pager)
-  page.entries.load_le32(address % entries_per_page * entry_size)
+  @entry(pager, @layout.address(cell))
 }
 
 fn Directory.set(edit self, pager: Pager, cell: Cell, bucket: BucketId) {
@@ -160,10 +187,7 @@ fn Directory.set(edit self, pager: Pager, cell: Cell, bucket: BucketId) {
   }
 
   address = @layout.address(cell)
-  edit page = @pages[address / entries_per_page]
-  page.load(pager)
-  page.entries.store_le32(address % entries_per_page * entry_size, bucket)
-  page.is_changed = true
+  @set_entry(pager, address, bucket)
   prove every other: Cell {
     if @layout.has_cell(other) and other != cell {
       0 <= @layout.address_of(other) and @layout.address_of(other) != address
@@ -171,15 +195,168 @@ fn Directory.set(edit self, pager: Pager, cell: Cell, bucket: BucketId) {
   } by {
     layout.cells_have_their_own_addresses(@layout, cell, other)
   }
+}
 
-  prove every records: Records {
-    if pager_holds(records) {
-      every other: Int {
-        entry_at(@pages, records, other)
-          == if other == address { bucket } else { entry_at(old @pages, records, other) }
+// The bucket of each cell in this one's row.
+fn Directory.row(edit self, pager: Pager, cell: Cell, axis: Axis) -> List<BucketId> {
+  claim identical(@layout, old @layout)
+  claim if succeeds { result.size == @layout.interval_count(axis) }
+  claim every records: Records {
+    if succeeds and pager_holds(records) {
+      @is_same_as(old self, records) and every interval, id in result {
+        id == (old self).owner_of_cell(records, in_row(cell, axis, interval))
       }
     }
   }
+
+  addresses = @layout.row_addresses(cell, axis)
+  var buckets = List.filled(addresses.size, BucketId(0))
+  for at, address in addresses {
+    invariant identical(@layout, old @layout) and buckets.size == addresses.size
+    invariant every records: Records {
+      if pager_holds(records) {
+        @is_same_as(old self, records)
+          and every i in 0..at { buckets[i] == entry_at(old @pages, records, addresses[i]) }
+      }
+    }
+
+    buckets[at] = @entry(pager, address)
+  }
+
+  buckets
+}
+
+fn Directory.set_row(edit self, pager: Pager, first: Cell, axis: Axis, buckets: [BucketId]) {
+  proved require first[axis] == 0 and buckets.size == @layout.interval_count(axis)
+  claim identical(@layout, old @layout)
+  claim every records: Records {
+    if succeeds and pager_holds(records) {
+      every other: Cell {
+        if @layout.has_cell(other) {
+          @owner_of_cell(records, other)
+            == if in_row(other, axis, 0) == first {
+              buckets[other[axis]]
+            } else {
+              (old self).owner_of_cell(records, other)
+            }
+        }
+      }
+    }
+  }
+
+  addresses = @layout.row_addresses(first, axis)
+  for at, address in addresses {
+    invariant identical(@layout, old @layout)
+    invariant every records: Records {
+      if pager_holds(records) {
+        every other: Cell {
+          if @layout.has_cell(other) {
+            @owner_of_cell(records, other)
+              == if in_row(other, axis, 0) == first and other[axis] < at {
+                buckets[other[axis]]
+              } else {
+                (old self).owner_of_cell(records, other)
+              }
+          }
+        }
+      }
+    }
+
+    spec cell = in_row(first, axis, at)
+    prove every other: Cell {
+      if @layout.has_cell(other) { (@layout.address_of(other) == address) == (other == cell) }
+    } by {
+      layout.cells_have_their_own_addresses(@layout, cell, other)
+    }
+
+    @set_entry(pager, address, buckets[at])
+  }
+}
+
+// The same as `buckets_in` the whole grid, but a row at a time.
+pub fn Directory.all_buckets(edit self, pager: Pager) -> Set<BucketId> {
+  claim identical(@layout, old @layout)
+  claim every records: Records {
+    if succeeds and pager_holds(records) {
+      @is_same_as(old self, records)
+        and (every point: Point { result.has((old self).owner(records, point)) })
+        and every id in result {
+          any point: Point { (old self).owner(records, point) == id }
+        }
+    }
+  }
+
+  var buckets = Set<BucketId>()
+  axis = @layout.longest_axis()
+  for first in @layout.rows(axis) {
+    invariant identical(@layout, old @layout)
+    invariant every other: Cell {
+      if _rest.has(other) { @layout.has_cell(other) }
+    }
+
+    invariant every records: Records {
+      if pager_holds(records) {
+        @is_same_as(old self, records)
+          and (every other: Cell {
+            if @layout.has_cell(other) and not _rest.has(in_row(other, axis, 0)) {
+              buckets.has((old self).owner_of_cell(records, other))
+            }
+          })
+          and every id in buckets {
+            any point: Point { (old self).owner(records, point) == id }
+          }
+      }
+    }
+
+    buckets.extend(@buckets_in_row(pager, first, axis))
+  }
+
+  buckets
+}
+
+fn Directory.buckets_in_row(edit self, pager: Pager, first: Cell, axis: Axis) -> List<BucketId> {
+  proved require @layout.has_cell(first)
+  claim identical(@layout, old @layout)
+  claim every records: Records {
+    if succeeds and pager_holds(records) {
+      @is_same_as(old self, records)
+        and (every other: Cell {
+          if @layout.has_cell(other) and in_row(other, axis, 0) == first {
+            result.has((old self).owner_of_cell(records, other))
+          }
+        })
+        and every id in result {
+          any point: Point { (old self).owner(records, point) == id }
+        }
+    }
+  }
+
+  var row = @row(pager, first, axis)
+  prove every other: Cell {
+    if in_row(other, axis, 0) == first { other == in_row(first, axis, other[axis]) }
+  }
+
+  prove every records: Records {
+    every other: Cell {
+      if pager_holds(records) and @layout.has_cell(other) and in_row(other, axis, 0) == first {
+        row[other[axis]] == (old self).owner_of_cell(records, other)
+      }
+    }
+  }
+
+  prove every records: Records {
+    every at in 0..row.size {
+      if pager_holds(records) {
+        any point: Point { (old self).owner(records, point) == row[at] }
+      }
+    }
+  } by {
+    corner = @layout.corner_of(in_row(first, axis, at))
+    prove (old self).owner(records, corner) == row[at]
+  }
+
+  row.dedup()
+  row
 }
 
 pub fn Directory.bucket_at(edit self, pager: Pager, point: Point) -> BucketId {
@@ -418,16 +595,18 @@ pub fn Directory.erase(edit self, edit pager: Pager, lines: Set<Line>) {
 
   smaller.make_room(edit pager)
   proof layout.everything_touches_each_cell(kept)
-  for cell in smaller.layout.cells_of(block.everything) {
+  axis = smaller.layout.longest_axis()
+  sources = smaller.layout.scales[axis].starts.map(start => @layout.scales[axis].interval_of(start))
+  for cell in smaller.layout.rows(axis) {
     invariant identical(@layout, old @layout) and identical(smaller.layout, kept)
     invariant every other: Cell {
-      if _rest.has(other) { kept.has_cell(other) }
+      if _rest.has(other) { kept.has_cell(other) and other[axis] == 0 }
     }
 
     invariant every records: Records {
       if pager_holds(records) {
         @is_same_as(old self, records) and every other: Cell {
-          if kept.has_cell(other) and not _rest.has(other) {
+          if kept.has_cell(other) and not _rest.has(in_row(other, axis, 0)) {
             smaller.owner_of_cell(records, other)
               == (old self).owner(records, kept.corner_at(other))
           }
@@ -435,7 +614,26 @@ pub fn Directory.erase(edit self, edit pager: Pager, lines: Set<Line>) {
       }
     }
 
-    smaller.set(pager, cell, @bucket_at(pager, smaller.layout.corner_of(cell)))
+    row = @row(pager, @layout.cell_of(smaller.layout.corner_of(cell)), axis)
+    buckets = sources.map(source => row[source])
+    prove every other: Cell {
+      if kept.has_cell(other) and in_row(other, axis, 0) == cell {
+        @layout.cell_at(kept.corner_at(other))
+          == in_row(@layout.cell_at(kept.corner_at(cell)), axis, sources[other[axis]])
+      }
+    } by {
+      cases axis
+    }
+
+    prove every records: Records {
+      every other: Cell {
+        if pager_holds(records) and kept.has_cell(other) and in_row(other, axis, 0) == cell {
+          buckets[other[axis]] == (old self).owner(records, kept.corner_at(other))
+        }
+      }
+    }
+
+    smaller.set_row(pager, cell, axis, buckets)
   }
 
   prove every records: Records {

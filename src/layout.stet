@@ -132,18 +132,54 @@ pub fn Layout.draw(edit self, line: Line) {
 pub fn Layout.address(self, cell: Cell) -> Int {
   claim @has_cell(cell) and result == @address_of(cell)
 
-  var newest = 0
-  for axis in 1..axis_count {
-    if @slabs[axis][cell[axis]].start > @slabs[newest][cell[newest]].start { newest = axis }
-  }
+  address_from(@slabs[0][cell[0]], @slabs[1][cell[1]], @slabs[2][cell[2]], @slabs[3][cell[3]])
+}
 
-  slab = @slabs[newest][cell[newest]]
-  var address = slab.start
-  for axis in 0..axis_count {
-    address += slab.strides[axis] * @slabs[axis][cell[axis]].rank
-  }
+inline fn address_from(a: Slab, b: Slab, c: Slab, d: Slab) -> Int {
+  claim result == address_among(a, b, c, d)
 
-  address
+  var newest = a
+  if b.start > newest.start { newest = b }
+  if c.start > newest.start { newest = c }
+  if d.start > newest.start { newest = d }
+  Slab { start, strides, .. } = newest
+  start + strides[0] * a.rank + strides[1] * b.rank + strides[2] * c.rank + strides[3] * d.rank
+}
+
+// A row is the cells that differ only in their interval on one axis. A swollen directory has a
+// hundred million cells, and it's three times as fast to go through them a row at a time.
+pub spec fn in_row(cell: Cell, axis: Axis, interval: Int) -> Cell {
+  var moved = cell
+  moved[axis] = interval
+  moved
+}
+
+// The axis whose rows are longest.
+pub fn Layout.longest_axis(self) -> Axis {
+  @scales.find_max_by(scale => scale.starts.size) else panic("there are scales")
+}
+
+// The first cell of each row.
+pub fn Layout.rows(self, axis: Axis) -> Cells {
+  claim every cell: Cell { result.has(cell) == (@has_cell(cell) and cell[axis] == 0) }
+
+  bottom = Line { axis, value: blank }
+  proof plane_touches_one_slab(self, bottom)
+  @cells_of(bottom.plane())
+}
+
+// Each axis has its own loop, so that the other three slabs are only looked up once.
+pub fn Layout.row_addresses(self, cell: Cell, axis: Axis) -> List<Int> {
+  claim @has_cell(cell) and result.size == @interval_count(axis)
+  claim every interval, address in result { address == @address_of(in_row(cell, axis, interval)) }
+
+  (a, b, c, d) = (@slabs[0][cell[0]], @slabs[1][cell[1]], @slabs[2][cell[2]], @slabs[3][cell[3]])
+  match axis {
+    0 => @slabs[0].map(slab => address_from(slab, b, c, d))
+    1 => @slabs[1].map(slab => address_from(a, slab, c, d))
+    2 => @slabs[2].map(slab => address_from(a, b, slab, d))
+    else => @slabs[3].map(slab => address_from(a, b, c, slab))
+  }
 }
 
 pub fn Layout.cell_of(self, point: Point) -> Cell {

@@ -26,3 +26,11 @@ test "a block's cells are those that it touches" {
     == [[1, 0, 0, 0], [2, 0, 0, 0], [1, 0, 0, 1], [2, 0, 0, 1]]
   expect layout.cells_of(Block.around([19, 0, 0, 4])).list() == [[1, 0, 0, 0]]
 }
+
+test "the rows along any axis have each cell's address" (drawn: Drawn, axis: Axis) {
+  layout = Layout.of(distinct_lines(drawn))
+  expect layout.rows(axis).count() * layout.interval_count(axis) == layout.cell_count
+  for cell in layout.cells_of(block.everything) {
+    expect layout.row_addresses(cell, axis)[cell[axis]] == layout.address(cell)
+  }
+}

@@ -19,7 +19,7 @@ pub fn Grid.update(edit self, corrections: Corrections) -> Int {
 // Labels aren't indexed, so this reads every bucket, once for all the corrections.
 fn Grid.samples_named(edit self, corrections: Corrections) -> Set<Sample> {
   var named = Set<Sample>()
-  ids = @buckets_in(block.everything)
+  ids = @directory.all_buckets(@pager).into_list()
   for id in ids {
     bucket = @bucket(id)
     named.add_all(bucket.samples.filter(sample => corrections.names(sample)))

@@ -14,7 +14,7 @@ proof fn corner_has_the_same_owner(
     if directory.layout.has_line(line) and not erased.has(line) { kept.has_line(line) }
   }
 
-  decreases point[0] + point[1] + point[2] + point[3]
+  decreases point[0] + point[1] + point[2] + point[3] - 4 * sample.blank
 
   spec corner = kept.corner_at(kept.cell_at(point))
   claim directory.owner(records, point) == directory.owner(records, corner)
