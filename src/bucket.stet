@@ -33,7 +33,14 @@ pub fn Bucket.add(edit self, take sample: Sample) -> Bool {
 }
 
 // Returns false if the bucket didn't have this sample.
-pub fn Bucket.take_out(edit self, sample: Sample) -> Bool { @samples.swap_remove(sample) }
+pub fn Bucket.take_out(edit self, sample: Sample) -> Bool {
+  claim @block == old @block and result == (old @samples).has(sample)
+  claim every each: Sample {
+    @samples.has(each) == ((old @samples).has(each) and each != sample)
+  }
+
+  @samples.swap_remove(sample)
+}
 
 pub fn Bucket.matching(self, query: Query) -> Set<Sample> {
   claim every sample: Sample {

@@ -37,10 +37,53 @@ pub fn Corrections.add(edit self, take name: Name, correction: Correction) {
 
 pub fn Corrections.names(self, sample: Sample) -> Bool { @by_name.has(name_of(sample)) }
 
+// The claims' own words for which sample a correction is about, and what it makes of it.
+pub spec fn is_called(sample: Sample, name: Name) -> Bool {
+  sample.label == name.label and sample.point[3] == name.depth
+}
+
+pub spec fn Corrections.corrected(self, sample: Sample) -> Sample {
+  [acidity, clay, phosphorus, depth] = sample.point
+  row = @by_name.get(Name { label: sample.label, depth }) else return sample
+  Sample {
+    label: sample.label,
+    point: [
+      row.results[0] else acidity,
+      row.results[1] else clay,
+      row.results[2] else phosphorus,
+      depth,
+    ],
+  }
+}
+
 // Fails at the first correction that doesn't name exactly one of these samples.
 pub fn Corrections.check_names(self, samples: Set<Sample>) {
+  claim succeeds == every name, _ in @by_name {
+    (any sample in samples { is_called(sample, name) }) and every a in samples {
+      every b in samples {
+        if is_called(a, name) and is_called(b, name) { a == b }
+      }
+    }
+  }
+
   var found = Set<Name>(), repeated = Set<Name>()
   for sample in samples {
+    invariant every each: Name {
+      found.has(each) == any a in samples { not _rest.has(a) and name_of(a) == each }
+    }
+
+    invariant every each: Name {
+      repeated.has(each) == any a in samples {
+        any b in samples {
+          a != b
+            and not _rest.has(a)
+            and not _rest.has(b)
+            and name_of(a) == each
+            and name_of(b) == each
+        }
+      }
+    }
+
     name = name_of(sample)
     if not found.add(name) { repeated.add(name) }
   }
@@ -57,6 +100,8 @@ pub fn Corrections.check_names(self, samples: Set<Sample>) {
 }
 
 pub fn Corrections.apply(self, sample: Sample) -> Sample {
+  claim result == @corrected(sample)
+
   correction = @by_name.get(name_of(sample)) else return sample
   var point = sample.point
   for axis in 0..result_count {
@@ -64,4 +109,12 @@ pub fn Corrections.apply(self, sample: Sample) -> Sample {
   }
 
   Sample { label: sample.label, point }
+}
+
+pub fn Corrections.outdated_among(self, samples: Set<Sample>) -> List<Sample> {
+  claim every sample: Sample {
+    result.has(sample) == (samples.has(sample) and @corrected(sample) != sample)
+  }
+
+  samples.keys().filter(sample => @apply(sample) != sample)
 }

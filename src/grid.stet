@@ -5,7 +5,7 @@ import bytes { Bytes }
 import random
 import ./block { Block, Line }
 import ./bucket { Bucket, Capacity, Query, is_sparse }
-import ./correction { Corrections }
+import ./correction { Corrections, Name, is_called }
 import ./directory { BucketId, Directory, Records, pager_holds }
 import ./divide
 import ./layout { Layout }

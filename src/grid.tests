@@ -1,6 +1,6 @@
 import random
 import system { FakeDisk }
-import ./correction { Correction, Name, Refusal }
+import ./correction { Correction, Refusal }
 import ./sample { Value, blank, max_value }
 
 with Fs, Disk, FileInfo, FileControl = FakeDisk.new()

@@ -14,6 +14,10 @@ pub Range is Shown, FromText {
   }
 
   fn read(text: Str) -> Range? {
+    // A range of numbers never has a blank, and `none` has no number.
+    claim if result is some(range) { range.low >= 0 or text.starts_with("none") }
+    claim if text == "none" { result is some(range) and range.high < 0 }
+
     if text == blank_word { return Range { low: blank, high: blank } }
     (first, after_dots) = text.cut_text("..")
     last = after_dots else first

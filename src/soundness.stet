@@ -124,3 +124,50 @@ spec fn Grid.lists_buckets_in(self, saved: Saved, block: Block, ids: [BucketId])
       any point: Point { block.contains(point) and @owner(saved, point) == id }
     }
 }
+
+// Whether exactly one stored sample has this label and depth.
+spec fn Grid.stores_one_called(self, saved: Saved, name: Name) -> Bool {
+  (any sample: Sample { @stores(saved, sample) and is_called(sample, name) }) and every a: Sample {
+    every b: Sample {
+      if @stores(saved, a) and @stores(saved, b) and is_called(a, name) and is_called(b, name) {
+        a == b
+      }
+    }
+  }
+}
+
+// Whether this grid is sound, and stores just the earlier one's samples, each as it's corrected.
+spec fn Grid.has_corrected(self, corrections: Corrections, earlier: Grid, saved: Saved) -> Bool {
+  @is_sound(saved)
+    and (every sample: Sample {
+      if earlier.stores(saved, sample) { @stores(saved, corrections.corrected(sample)) }
+    })
+    and every sample: Sample {
+      if @stores(saved, sample) {
+        any source: Sample {
+          earlier.stores(saved, source) and corrections.corrected(source) == sample
+        }
+      }
+    }
+}
+
+// Whether this grid is sound, and stores just those of the earlier one's samples that aren't these.
+spec fn Grid.has_taken_out(self, samples: [Sample], earlier: Grid, saved: Saved) -> Bool {
+  @is_sound(saved)
+    and (every sample: Sample {
+      @stores(saved, sample) == (earlier.stores(saved, sample) and not samples.has(sample))
+    })
+    and (@is_in_memory(saved) or not earlier.is_in_memory(saved))
+}
+
+// Whether these are just the stored samples that the corrections change.
+spec fn Grid.lists_outdated(
+  self,
+  saved: Saved,
+  corrections: Corrections,
+  samples: [Sample],
+) -> Bool {
+  every sample: Sample {
+    samples.has(sample) == (@stores(saved, sample) and corrections.corrected(sample) != sample)
+  }
+}

@@ -3,48 +3,229 @@ part of grid
 
 // Returns how many samples changed.
 pub fn Grid.update(edit self, corrections: Corrections) -> Int {
-  named = @samples_named(corrections)
-  corrections.check_names(named)
-  outdated = named.filter(sample => corrections.apply(sample) != sample).into_list()
+  // It corrects each sample, and whatever splits follow, it loses none and invents none.
+  claim before Grid.shrink(_, _) {
+    Grid.correct returned _
+      and every Grid.correct(moved, _, _) returned _ {
+        every saved: Saved {
+          if reads_agree_with(saved)
+              and (old self).is_sound(saved)
+              and (old self).gets_unused_pages(saved) {
+            moved.has_corrected(corrections, old self, saved)
+          }
+        }
+      }
+  }
 
-  // All leave before any arrives, and merges come last, so that a bucket doesn't split or merge
-  // just for how full it was partway through.
-  @take_out_all(outdated)
-  _ = @insert_all(outdated.map(sample => corrections.apply(sample)))
+  // That's still so after the merges. This is a claim of its own, since shrinking may use the pages
+  // of buckets that it frees, and so `gets_unused_pages` can't be taken for granted to the end.
+  claim if succeeds { Grid.shrink returned _ }
+  claim every Grid.correct(moved, _, _) returned _ {
+    every saved: Saved {
+      if succeeds
+          and reads_agree_with(saved)
+          and moved.has_corrected(corrections, old self, saved) {
+        @has_corrected(corrections, old self, saved)
+      }
+    }
+  }
+
+  // Each correction names exactly one stored sample.
+  claim every saved: Saved {
+    if succeeds and reads_agree_with(saved) and (old self).is_sound(saved) {
+      every name, _ in corrections.by_name { (old self).stores_one_called(saved, name) }
+    }
+  }
+
+  // No two samples become one.
+  claim every saved: Saved {
+    if succeeds and reads_agree_with(saved) and (old self).is_sound(saved) {
+      every a: Sample {
+        every b: Sample {
+          if (old self).stores(saved, a) and (old self).stores(saved, b) and a != b {
+            corrections.corrected(a) != corrections.corrected(b)
+          }
+        }
+      }
+    }
+  }
+
+  outdated = @find_outdated(corrections)
+  spec scanned = self
+  @correct(outdated, corrections)
+  prove every saved: Saved {
+    if reads_agree_with(saved)
+        and (old self).is_sound(saved)
+        and (old self).gets_unused_pages(saved) {
+      @has_corrected(corrections, old self, saved)
+    }
+  } by {
+    prove scanned.is_sound(saved) and scanned.gets_unused_pages(saved)
+    prove @has_corrected(corrections, scanned, saved)
+  }
+
   thinned = @buckets_left_by(outdated, corrections)
   @shrink(thinned)
   outdated.size
 }
 
+// The stored samples that the corrections change. It fails unless each names exactly one.
+fn Grid.find_outdated(edit self, corrections: Corrections) -> List<Sample> {
+  claim every saved: Saved {
+    if succeeds and reads_agree_with(saved) and (old self).is_sound(saved) {
+      @is_reshaped_from(old self, saved)
+        and @lists_outdated(saved, corrections, result)
+        and every name, _ in corrections.by_name { (old self).stores_one_called(saved, name) }
+    }
+  }
+
+  named = @samples_named(corrections)
+  corrections.check_names(named)
+  corrections.outdated_among(named)
+}
+
 // Labels aren't indexed, so this reads every bucket, once for all the corrections.
 fn Grid.samples_named(edit self, corrections: Corrections) -> Set<Sample> {
+  claim every saved: Saved {
+    if succeeds and reads_agree_with(saved) and (old self).is_sound(saved) {
+      @is_reshaped_from(old self, saved) and every sample: Sample {
+        result.has(sample) == ((old self).stores(saved, sample) and corrections.names(sample))
+      }
+    }
+  }
+
   var named = Set<Sample>()
   ids = @directory.all_buckets(@pager).into_list()
-  for id in ids {
+  prove every saved: Saved {
+    if reads_agree_with(saved) and (old self).is_sound(saved) { @is_reshaped_from(old self, saved) }
+  } by {
+    same_owners_and_buckets(old self, self, saved)
+  }
+
+  for at, id in ids {
+    invariant every saved: Saved {
+      if reads_agree_with(saved) and (old self).is_sound(saved) {
+        every sample: Sample {
+          named.has(sample)
+            == ((old self).stores(saved, sample)
+              and corrections.names(sample)
+              and ids[..at].has((old self).owner(saved, sample.point)))
+        }
+      }
+    }
+
     bucket = @bucket(id)
+    prove every saved: Saved {
+      if reads_agree_with(saved) and (old self).is_sound(saved) {
+        every sample: Sample {
+          bucket.samples.has(sample)
+            == ((old self).stores(saved, sample) and (old self).owner(saved, sample.point) == id)
+        }
+      }
+    } by {
+      bucket_has_its_samples(old self, saved, id, bucket)
+    }
+
     named.add_all(bucket.samples.filter(sample => corrections.names(sample)))
   }
 
   named
 }
 
-// It merges no buckets.
-fn Grid.take_out_all(edit self, samples: [Sample]) {
-  for sample in samples { @take_out(sample) }
+// All leave before any arrives, and no bucket merges yet, so that none splits or merges just for
+// how full it was partway through.
+fn Grid.correct(edit self, outdated: [Sample], corrections: Corrections) {
+  claim every saved: Saved {
+    if succeeds
+        and reads_agree_with(saved)
+        and (old self).is_sound(saved)
+        and (old self).gets_unused_pages(saved)
+        and (old self).lists_outdated(saved, corrections, outdated) {
+      @has_corrected(corrections, old self, saved)
+    }
+  }
+
+  for at, sample in outdated {
+    invariant every saved: Saved {
+      if reads_agree_with(saved) and (old self).is_sound(saved) {
+        @has_taken_out(outdated[..at], old self, saved)
+      }
+    }
+
+    @take_out(sample)
+  }
+
+  corrected = outdated.map(sample => corrections.apply(sample))
+  prove every sample in outdated { corrected.has(corrections.corrected(sample)) }
+  prove every sample in corrected {
+    any source in outdated { corrections.corrected(source) == sample }
+  }
+
+  spec thinned = self
+  spec added = corrected
+  _ = @insert_all(corrected)
+  prove every saved: Saved {
+    if reads_agree_with(saved)
+        and (old self).is_sound(saved)
+        and (old self).gets_unused_pages(saved)
+        and (old self).lists_outdated(saved, corrections, outdated) {
+      @has_corrected(corrections, old self, saved)
+    }
+  } by {
+    prove thinned.has_taken_out(outdated, old self, saved) and thinned.gets_unused_pages(saved)
+    prove @has_added(added, thinned, saved)
+    prove every sample: Sample {
+      if @stores(saved, sample) and not added.has(sample) {
+        (old self).stores(saved, sample) and corrections.corrected(sample) == sample
+      }
+    }
+  }
 }
 
 fn Grid.take_out(edit self, sample: Sample) {
+  claim every saved: Saved {
+    if succeeds and reads_agree_with(saved) and (old self).is_sound(saved) {
+      @has_taken_out([sample], old self, saved)
+    }
+  }
+
   id = @directory.bucket_at(@pager, sample.point)
   edit bucket = @changed.get_or_insert_by(id, () => @pager.load<Bucket>(id))
+  spec found = bucket
   if bucket.take_out(sample) { @sample_count -= 1 }
+  prove every saved: Saved {
+    if reads_agree_with(saved) and (old self).is_sound(saved) {
+      @has_taken_out([sample], old self, saved)
+    }
+  } by {
+    prove id == (old self).owner(saved, sample.point)
+    prove (old self).bucket_in(saved, id) is some(held) and identical(held, found)
+    refill_is_sound(old self, self, saved, sample.point, found, @changed[id])
+  }
 }
 
 // A sample that's corrected within its bucket's block hasn't left it.
 fn Grid.buckets_left_by(edit self, outdated: [Sample], corrections: Corrections) -> List<BucketId> {
+  claim every saved: Saved {
+    if succeeds and reads_agree_with(saved) and (old self).is_sound(saved) {
+      @is_reshaped_from(old self, saved)
+    }
+  }
+
   var ids = Set<BucketId>()
   for sample in outdated {
+    invariant every saved: Saved {
+      if reads_agree_with(saved) and (old self).is_sound(saved) { @is_same_as(old self, saved) }
+    }
+
     id = @directory.bucket_at(@pager, sample.point)
     if id != @directory.bucket_at(@pager, corrections.apply(sample).point) { ids.add(id) }
+  }
+
+  prove every saved: Saved {
+    if reads_agree_with(saved) and (old self).is_sound(saved) { @is_reshaped_from(old self, saved) }
+  } by {
+    same_owners_and_buckets(old self, self, saved)
   }
 
   ids.into_list()
