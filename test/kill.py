@@ -1,11 +1,14 @@
 #!/usr/bin/env python3
-"""Kills real imports and deletions, and compares what's left with a plain list."""
+"""Kills real imports, updates and deletions, and compares what's left with a plain list."""
 import os
 import random
 import subprocess
 import time
 
-from soil import PROGRAM, as_csv, as_options, expect_search, field_sample, matching, random_ranges, run
+from soil import (
+    PROGRAM, as_csv, as_options, expect_search, field_sample, matching, random_ranges,
+    random_update, run,
+)
 
 
 def journal_identity():
@@ -20,11 +23,16 @@ run("db", "create", "--capacity", "16")
 stored = [field_sample(rng, f"first-{i}") for i in range(5000)]
 run("db", "import", "-", input=as_csv(stored))
 
-for turn in range(40):
-    if turn % 4 == 3:
+for turn in range(60):
+    if turn % 6 == 5:
         ranges = {1: [0, 4500], **random_ranges(rng, stored)}
         command = ["delete", *as_options(ranges)]
         changed = list(set(stored) - set(matching(stored, ranges)))
+    elif turn % 2 == 1:
+        sheet, changed = random_update(rng, stored, len(stored) // 4)
+        with open("late.csv", "w") as file:
+            file.write(sheet)
+        command = ["update", "late.csv"]
     else:
         batch = [field_sample(rng, f"{turn}-{i}") for i in range(2000)]
         with open("batch.csv", "w") as file:

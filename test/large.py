@@ -2,8 +2,11 @@
 """Runs each command on large inputs of several shapes, and compares it with a plain list."""
 import os
 import random
+import shutil
 
-from soil import as_csv, expect_search, field_sample, matching, random_ranges, run
+from soil import (
+    as_csv, expect_search, field_sample, random_ranges, random_update, run, with_blanks
+)
 
 rng = random.Random(1)
 
@@ -18,6 +21,7 @@ SHAPES = {
     "field": [field_sample(rng, f"MT-{i}") for i in range(300_000)],
     "in-step": sorted((in_step(f"MT-{i}") for i in range(100_000)), key=lambda sample: sample[1:]),
     "identical": [(f"MT-{i}", 500, 3000, 1000, 2000) for i in range(100_000)],
+    "blanks": [with_blanks(rng, field_sample(rng, f"MT-{i}")) for i in range(300_000)],
 }
 
 for folder, samples in SHAPES.items():
@@ -28,9 +32,19 @@ for folder, samples in SHAPES.items():
     for _ in range(5):
         expect_search(folder, samples, random_ranges(rng, samples))
 
+    # A copy is updated, so that the deletions below still meet this shape.
+    shutil.copytree(folder, "updated", dirs_exist_ok=True)
+    sheet, updated = random_update(rng, samples, 10_000)
+    changed_count = sum(old != new for old, new in zip(samples, updated))
+    summary = run("updated", "update", "-", input=sheet)
+    assert summary.startswith(f"updated {changed_count:,} samples"), summary
+    assert run("updated", "update", "-", input=sheet) == "updated 0 samples, 10,000 unchanged\n"
+    run("updated", "check")
+    expect_search("updated", updated, {})
+
     run(folder, "delete", "--clay=..40")
     run(folder, "check")
-    expect_search(folder, matching(samples, {1: [4001, 10000]}), {})
+    expect_search(folder, [sample for sample in samples if not 0 <= sample[2] <= 4000], {})
 
     run(folder, "delete", "--all")
     run(folder, "check")

@@ -6,6 +6,7 @@ import subprocess
 PROGRAM = os.environ["PROGRAM"]
 MEASUREMENTS = ["acidity", "clay", "phosphorus", "depth"]
 HEADER = "label," + ",".join(MEASUREMENTS)
+BLANK = -math.inf  # It sorts before any number.
 
 
 def field_sample(rng, label):
@@ -18,7 +19,30 @@ def field_sample(rng, label):
     return (label, round(acidity * 10) * 10, round(clay) * 100, round(phosphorus * 100), depth * 100)
 
 
+def with_blanks(rng, sample):
+    """The sample, with about 40% of its results blank."""
+    label, *results, depth = sample
+    return (label, *(BLANK if rng.random() < 0.4 else result for result in results), depth)
+
+
+def random_update(rng, samples, count):
+    """A sheet that gives some results of `count` samples, and all the samples as they then are."""
+    rows, updated = [HEADER], list(samples)
+    for at in rng.sample(range(len(samples)), count):
+        label, *results, depth = samples[at]
+        reported = with_blanks(rng, field_sample(rng, label))[1:4]
+        cells = ["", "", ""]
+        for axis in rng.sample(range(3), rng.randint(1, 3)):
+            results[axis] = reported[axis]
+            cells[axis] = number(reported[axis]) or "none"
+        rows.append(",".join([label, *cells, number(depth)]))
+        updated[at] = (label, *results, depth)
+    return "\n".join(rows) + "\n", updated
+
+
 def number(hundredths):
+    if hundredths == BLANK:
+        return ""
     return f"{hundredths // 100}.{hundredths % 100:02}".rstrip("0").rstrip(".")
 
 
@@ -33,11 +57,12 @@ def random_ranges(rng, samples):
     return {axis: sorted(rng.choice(samples)[1 + axis] for _ in range(2)) for axis in axes}
 
 
+def range_text(low, high):
+    return "none" if high == BLANK else f"{number(low) or 'none'}..{number(high)}"
+
+
 def as_options(ranges):
-    return [
-        f"--{MEASUREMENTS[axis]}={number(low)}..{number(high)}"
-        for axis, (low, high) in ranges.items()
-    ]
+    return [f"--{MEASUREMENTS[axis]}={range_text(*ends)}" for axis, ends in ranges.items()]
 
 
 def matching(samples, ranges):
