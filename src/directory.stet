@@ -188,6 +188,8 @@ fn Directory.set(edit self, pager: Pager, cell: Cell, bucket: BucketId) {
 
   address = @layout.address(cell)
   @set_entry(pager, address, bucket)
+
+  // No other cell changes, since none shares this address.
   prove every other: Cell {
     if @layout.has_cell(other) and other != cell {
       0 <= @layout.address_of(other) and @layout.address_of(other) != address
@@ -211,18 +213,7 @@ fn Directory.row(edit self, pager: Pager, cell: Cell, axis: Axis) -> List<Bucket
 
   addresses = @layout.row_addresses(cell, axis)
   var buckets = List.filled(addresses.size, BucketId(0))
-  for at, address in addresses {
-    invariant identical(@layout, old @layout) and buckets.size == addresses.size
-    invariant every records: Records {
-      if pager_holds(records) {
-        @is_same_as(old self, records)
-          and every i in 0..at { buckets[i] == entry_at(old @pages, records, addresses[i]) }
-      }
-    }
-
-    buckets[at] = @entry(pager, address)
-  }
-
+  for at, address in addresses { buckets[at] = @entry(pager, address) }
   buckets
 }
 
@@ -246,7 +237,6 @@ fn Directory.set_row(edit self, pager: Pager, first: Cell, axis: Axis, buckets: 
 
   addresses = @layout.row_addresses(first, axis)
   for at, address in addresses {
-    invariant identical(@layout, old @layout)
     invariant every records: Records {
       if pager_holds(records) {
         every other: Cell {
@@ -289,11 +279,6 @@ pub fn Directory.all_buckets(edit self, pager: Pager) -> Set<BucketId> {
   var buckets = Set<BucketId>()
   axis = @layout.longest_axis()
   for first in @layout.rows(axis) {
-    invariant identical(@layout, old @layout)
-    invariant every other: Cell {
-      if _rest.has(other) { @layout.has_cell(other) }
-    }
-
     invariant every records: Records {
       if pager_holds(records) {
         @is_same_as(old self, records)
@@ -389,10 +374,6 @@ pub fn Directory.buckets_in(edit self, pager: Pager, block: Block) -> Set<Bucket
 
   var buckets = Set<BucketId>()
   for cell in @layout.cells_of(block) {
-    invariant every other: Cell {
-      if _rest.has(other) { @layout.touches(block, other) }
-    }
-
     invariant every records: Records {
       if pager_holds(records) {
         @is_same_as(old self, records)
@@ -594,15 +575,9 @@ pub fn Directory.erase(edit self, edit pager: Pager, lines: Set<Line>) {
   }
 
   smaller.make_room(edit pager)
-  proof layout.everything_touches_each_cell(kept)
   axis = smaller.layout.longest_axis()
   sources = smaller.layout.scales[axis].starts.map(start => @layout.scales[axis].interval_of(start))
   for cell in smaller.layout.rows(axis) {
-    invariant identical(@layout, old @layout) and identical(smaller.layout, kept)
-    invariant every other: Cell {
-      if _rest.has(other) { kept.has_cell(other) and other[axis] == 0 }
-    }
-
     invariant every records: Records {
       if pager_holds(records) {
         @is_same_as(old self, records) and every other: Cell {
@@ -621,8 +596,6 @@ pub fn Directory.erase(edit self, edit pager: Pager, lines: Set<Line>) {
         @layout.cell_at(kept.corner_at(other))
           == in_row(@layout.cell_at(kept.corner_at(cell)), axis, sources[other[axis]])
       }
-    } by {
-      cases axis
     }
 
     prove every records: Records {

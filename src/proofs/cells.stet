@@ -34,17 +34,6 @@ pub proof fn upper_part_fits(layout: Layout, block: Block, line: Line, upper: Bl
   }
 }
 
-pub proof fn everything_touches_each_cell(layout: Layout) {
-  claim every cell: Cell {
-    layout.touches(block.everything, cell) == layout.has_cell(cell)
-  }
-
-  prove every axis in 0..axis_count {
-    layout.scales[axis].interval_of(blank) == 0
-      and layout.scales[axis].interval_of(max_value) == layout.scales[axis].starts.size - 1
-  }
-}
-
 pub proof fn plane_touches_one_slab(layout: Layout, line: Line) {
   claim every cell: Cell {
     layout.touches(line.plane(), cell)

@@ -172,6 +172,11 @@ proof fn merge_is_sound(
   unfold earlier.is_sound(saved)
   bucket_has_its_block(earlier, saved, earlier.changed[id].block.low, earlier.changed[id])
   bucket_has_its_block(earlier, saved, neighbor.bucket.block.low, neighbor.bucket)
+  prove every sample: Sample { later.stores(saved, sample) == earlier.stores(saved, sample) } by {
+    cases earlier.owner(saved, sample.point) == id
+    cases earlier.owner(saved, sample.point) == neighbor.id
+  }
+
   prove merged.block.contains(merged.block.low)
   prove every other, bucket in later.changed { later.owner(saved, bucket.block.low) == other }
   prove later.is_sound(saved) by { unfold later.is_sound(saved) }
