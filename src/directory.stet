@@ -189,12 +189,13 @@ fn Directory.set(edit self, pager: Pager, cell: Cell, bucket: BucketId) {
   address = @layout.address(cell)
   @set_entry(pager, address, bucket)
 
-  // No other cell changes, since none shares this address.
+  // No other cell changes.
   prove every other: Cell {
     if @layout.has_cell(other) and other != cell {
       0 <= @layout.address_of(other) and @layout.address_of(other) != address
     }
   } by {
+    // That's because none shares this one's address.
     layout.cells_have_their_own_addresses(@layout, cell, other)
   }
 }
@@ -570,6 +571,8 @@ pub fn Directory.erase(edit self, edit pager: Pager, lines: Set<Line>) {
   kept_lines = @layout.lines.filter(line => not lines.has(line))
   var smaller = Directory { layout: Layout.of(kept_lines), pages: [] }
   spec kept = smaller.layout
+
+  // Only the erased lines are gone.
   prove every line: Line {
     if (old @layout).has_line(line) and not lines.has(line) { kept.has_line(line) }
   }
