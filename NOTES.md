@@ -73,3 +73,6 @@ None.
   | 1,000,000, tightly correlated, with ties at the ends of the scales | 128 | stopped at 40 s | |
   | the same | 1,024 | 1 s | 42 MB |
   | 100,000, correlated, with no such ties | 4 | 7 s | 452 MB |
+
+  In a file as swollen as the first, updating 10,000 samples takes about 2 s, or 4 s if that erases
+  a line, since the whole directory is then copied.

@@ -10,16 +10,22 @@ $ soilgrid data create --capacity 4
 created an empty grid file
 $ soilgrid data import examples/farm.csv
 added 12 samples, split 3 buckets, drew 3 lines
-$ soilgrid data add Uberaba-02 --acidity 5,4 --clay 29 --phosphorus 11 --depth 20
+$ soilgrid data add Uberaba-02 --acidity 5,4 --phosphorus 11 --depth 20
 added 1 sample
+$ soilgrid data search --clay none
+label,acidity,clay,phosphorus,depth
+Uberaba-02,5.4,,11,20
+found 1 sample, read 2 of 4 buckets
+$ printf 'label,depth,clay\nUberaba-02,20,29\n' | soilgrid data update -
+updated 1 sample
 $ soilgrid data search --acidity ..5.2 --clay 30.. --depth 20 --buckets
 label,acidity,clay,phosphorus,depth
 Sorriso-01,4.6,42,3.1,20
 Sorriso-02,5.1,38,8.4,20
 found 2 samples, read 3 of 4 buckets
-bucket 2: 1 of 4 samples in acidity 0..5.69, clay 0..41.99, phosphorus 0.., depth 0..
-bucket 5: 0 of 2 samples in acidity 0..5.69, clay 42.., phosphorus 0..3.09, depth 0..
-bucket 6: 1 of 3 samples in acidity 0..5.69, clay 42.., phosphorus 3.1.., depth 0..
+bucket 2: 1 of 4 samples in acidity none..5.69, clay none..41.99, phosphorus none.., depth 0..
+bucket 5: 0 of 2 samples in acidity none..5.69, clay 42.., phosphorus none..3.09, depth 0..
+bucket 6: 1 of 3 samples in acidity none..5.69, clay 42.., phosphorus 3.1.., depth 0..
 $ soilgrid data show
 13 samples in 4 buckets of capacity 4, over 8 cells
 acidity lines: 5.7
@@ -37,20 +43,39 @@ no damage found
   `delete` also take `--label`, and `delete --all` removes everything. An option can be given once.
 - A number has at most two decimal places, after a point or a comma.
 - `import` reads UTF-8 CSV with commas or semicolons, or standard input for `-`. It finds the five
-  columns by name, and ignores any others. One bad row stops the whole import.
+  columns by name, and ignores any others. One bad row stops the whole import. Empty rows are skipped.
 - A search prints its samples on standard output, and the buckets that it read on standard error.
 - The exit code is 1 for trouble with a file, 2 for invalid input and 3 for a damaged grid file.
 
+## Blanks and updates
+- Acidity, clay and phosphorus may be blank, which is never the same as 0. In `import`, leave the
+  cell empty or write `none`. In `add`, leave the option out or give `none`. A search prints a blank
+  as an empty cell, and sorts it first.
+- A range of numbers never matches a blank. `--clay none` matches only blanks, `none..6` those and
+  numbers up to 6, and `none..` everything.
+- `update FILE` reads a sheet as `import` does, but needs only label, depth and one result's column.
+  Each row names the one stored sample with its label and depth. A number fills or replaces a result,
+  `none` makes it blank, and an empty cell leaves it alone. It's safe to run again.
+- The whole update is refused if a row is invalid, or names no stored sample, several, or the same
+  one as an earlier row.
+- **Importing an old sheet again brings its old values back beside the new,** since `import` and
+  `add` never alter a stored sample. `update` then refuses that label and depth until you delete one.
+- Grid files from before blanks need no conversion, and their zeros stay zeros. Once one has been
+  changed, an earlier build refuses it as damaged.
+
+## Size
 A million typical samples import in about a second, using 190 MB of memory, and take 46 MB on disk.
-Measurements that often tie or closely follow each other can cost ten times that, or much more, and
-so can a small capacity like the example's. For those, use `--capacity 1024`. NOTES.md has figures.
+Updating 10,000 of them takes under half a second. Measurements that often tie, are often blank or
+closely follow each other can cost ten times that, or much more, and so can a small capacity like
+the example's. For those, use `--capacity 1024`. NOTES.md has figures.
 
 ## How it works
 | Files in src/ | Job |
 |-|-|
 | scale, layout, directory | Lines cut each scale into intervals. The paged directory maps each cell to a bucket, and grows at its end. |
 | block, bucket, divide | A bucket covers one block of cells. A full one separates its cells, or if it has only one, draws a line at its samples' median. |
-| grid, removal, audit | Inserting, searching, deleting, merging and checking. |
+| grid, removal, updating, audit | Inserting, searching, deleting, merging, updating and checking. |
+| correction | Which sample an update's row names, and what it makes of it. |
 | soundness, proofs/ | What it means for a grid to be right, and the lemmas. None of it is built. |
 | page, journal, pager | `grid.pages` has checksummed 4 KB pages, and a stamp for each that says which version of it is current. A change is saved whole in `grid.journal`, and then copied to them. |
 | main, arguments, sample, range, sheet, report | The command, and its input and output. |
@@ -67,6 +92,10 @@ bucket's rectangular block.
 - A new grid is sound and empty. Adding samples to a sound grid stores just those, and deleting
   removes just the ones that match. It stays sound, and keeps every other sample, through all the
   splits, merges, new lines, erased lines and redrawing that follow.
+- An update of a sound grid succeeds only if each row names exactly one stored sample. Each sample
+  then has the results that its row gives, and is otherwise as it was. None is added or lost, no two
+  become one, and the grid stays sound through the splits and merges that follow.
+- A range that doesn't start with `none` has no blank in it, and `none` by itself has no number.
 - Each line that's drawn, in a redrawn grid too, is at a value that one of the grid's samples has.
 - Two buckets merge only into a rectangular block that covers exactly what they covered, and the
   two halves of a split block are never refused for their shape.
@@ -74,23 +103,25 @@ bucket's rectangular block.
   page file until then, and doesn't remove the journal until what it wrote there has been synced.
 - `search`, `show` and `check` write to no file.
 
-The first three stop at the pager. They're about one open grid, and calls that succeed. They take
+The first four stop at the pager. They're about one open grid, and calls that succeed. They take
 for granted that a saved record reads the same each time, and that a page which holds a bucket isn't
 handed out again.
 
 ## What's only tested
 - That a grid is saved and opened again as it was, and so that it's still sound for the next command.
-  Generated inserts, deletions, searches and reopenings are compared with a plain set, and scripts do
-  so with 300,000 samples.
+  Generated inserts, updates, deletions, searches and reopenings are compared with a plain set, and
+  scripts do so with 300,000 samples.
+- That files from earlier builds open, and take blanks and updates. That an earlier build refuses a
+  changed file was only tried by hand.
 - What the proofs take for granted of the pager, which is compared with a plain map.
-- That a change is all or nothing, and is kept once confirmed. A kill, a power cut and a failing disk
-  are simulated at each file operation, and the built program is killed for real.
+- That a change, an update included, is all or nothing, and is kept once confirmed. A kill, a power
+  cut and a failing disk are simulated at each file operation, and the built program is killed for real.
 - Noticing damage: changed bytes, a cut file, pages that are out of date and an old journal. NOTES.md
   says what can't be noticed.
 - That valid commands succeed, when buckets split and merge, which scale gets a line, when a grid is
   redrawn, and the counts that are printed.
-- Commands that run at the same time, turning options into ranges, and reading and printing numbers
-  and CSV.
+- Commands that run at the same time, turning options into ranges, and reading and printing numbers,
+  blanks and CSV, including an update's sheet.
 
 ## What's checked at run time
 Each page that's read is checked against its checksum and its stamp, and each bucket against its
