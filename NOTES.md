@@ -1,7 +1,10 @@
 # Notes
 
 ## Open questions about the spec
-None.
+- What should `update --each` do with a row that would make two of its samples the same, as when they
+  differ only in clay and the row gives clay? Two such samples are one, so a test would be lost,
+  against rule 8. For now the whole update is refused, with exit 2 and the row's line. Should it keep
+  just one of them instead, and say so?
 
 ## Rules that must always hold
 1. A search gives me every sample in my ranges, once, and no other. No search or deletion takes a
@@ -18,6 +21,9 @@ None.
    journal that's out of date, as a lost write or a copy taken during a change would leave.
 8. An update changes just the results that its sheet gives, and never adds, loses or repeats a
    sample.
+9. When an update succeeds, with `--each` or without, every sample that a row names has the results
+   that the row gives.
+10. A row's results never go to a sample with another label or depth.
 
 ## Other rules
 - A label needn't be unique. Two samples with the same label and the same four measurements are one
@@ -28,7 +34,8 @@ None.
 - `none` is written in lower case. `add` refuses an empty value, as in `--clay ''`.
 - A sheet's row is skipped if all its cells are empty or spaces, however many it has, and even above
   the header. A cell in an ignored column counts too.
-- An update's row has to name one stored sample even if it gives no result.
+- An update's row has to name one stored sample, or with `--each` at least one, even if it gives no
+  result.
 - pH is from 0 to 14, clay is from 0 to 100, and nothing is negative. A third decimal place is
   refused, even a zero, since 1.200 may mean twelve hundred.
 - A label has to be UTF-8, and can't be blank. Spaces around a label, or around a sample's number,
