@@ -152,7 +152,11 @@ fn expect_update(edit grid: Grid, edit model: Set<Sample>, rows: [SmallRow]) {
   }
 
   grid.reshaping = Reshaping {}
-  expect grid.update(corrections) == changes.size
+  expect grid.update(corrections) == Updated {
+    changed_count: changes.size,
+    unchanged_count: corrections.by_name.size - changes.size,
+  }
+
   model = Set.of(model.map(sample => changes.get(sample) else sample))
   expect_search(edit grid, model, all_samples)
 
@@ -355,9 +359,10 @@ fn new_acidity(label: Str, acidity: Value) -> (Name, Correction) {
 
 test "an update reshapes nothing if samples stay in their buckets, or swap between full ones" {
   var grid = reopened(grid_of(1, [[1, 0, 0, 0], [5, 0, 0, 0]]))
-  expect grid.update(Corrections { by_name: Map.of_pairs([new_acidity("s0", 2)]) }) == 1
+  expect grid.update(Corrections { by_name: Map.of_pairs([new_acidity("s0", 2)]) }).changed_count
+    == 1
   swapped = Map.of_pairs([new_acidity("s0", 6), new_acidity("s1", 1)])
-  expect grid.update(Corrections { by_name: swapped }) == 2
+  expect grid.update(Corrections { by_name: swapped }).changed_count == 2
   expect grid.reshaping == Reshaping {}
 }
 
@@ -368,7 +373,7 @@ test "an update's refused merge redraws the grid only at a quarter of the peak" 
 
   // It empties the bucket below acidity 5, and overfills the one above clay 8.
   row = (Name { label: "s0", depth: 0 }, Correction { line: 2, results: [8, 9, none] })
-  expect grid.update(Corrections { by_name: Map.of_pairs([row]) }) == 1
+  expect grid.update(Corrections { by_name: Map.of_pairs([row]) }).changed_count == 1
   expect grid.reshaping
     == if is_shrunken {
       Reshaping { is_redrawn: true }

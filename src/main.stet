@@ -54,8 +54,8 @@ fn add(folder: Path, take samples: List<Sample>) -> Output {
 
 fn update(folder: Path, corrections: Corrections) -> Output {
   var opened = grid.open(folder, :writing)
-  count = opened.update(corrections)
-  summary = report.updated(count, corrections.by_name.size - count, opened.reshaping)
+  updated = opened.update(corrections)
+  summary = report.updated(updated.changed_count, updated.unchanged_count, opened.reshaping)
   commit(opened, summary)
 }
 

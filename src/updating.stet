@@ -1,8 +1,10 @@
 // Corrects stored samples, which moves each one to the bucket of its new results.
 part of grid
 
-// Returns how many samples changed.
-pub fn Grid.update(edit self, corrections: Corrections) -> Int {
+// Between them, these count the samples that the corrections name.
+pub data Updated { changed_count: Int, unchanged_count: Int }
+
+pub fn Grid.update(edit self, corrections: Corrections) -> Updated {
   // It corrects each sample, and whatever splits follow, it loses none and invents none.
   claim before Grid.shrink(_, _) {
     Grid.correct returned _
@@ -50,7 +52,7 @@ pub fn Grid.update(edit self, corrections: Corrections) -> Int {
     }
   }
 
-  outdated = @find_outdated(corrections)
+  (outdated, named_count) = @find_outdated(corrections)
   spec scanned = self
   @correct(outdated, corrections)
   prove every saved: Saved {
@@ -66,22 +68,23 @@ pub fn Grid.update(edit self, corrections: Corrections) -> Int {
 
   thinned = @buckets_left_by(outdated, corrections)
   @shrink(thinned)
-  outdated.size
+  Updated { changed_count: outdated.size, unchanged_count: named_count - outdated.size }
 }
 
-// The stored samples that the corrections change. It fails unless each names exactly one.
-fn Grid.find_outdated(edit self, corrections: Corrections) -> List<Sample> {
+// The stored samples that the corrections change, and how many they name. It fails unless each
+// names exactly one.
+fn Grid.find_outdated(edit self, corrections: Corrections) -> (List<Sample>, Size) {
   claim every saved: Saved {
     if succeeds and reads_agree_with(saved) and (old self).is_sound(saved) {
       @is_reshaped_from(old self, saved)
-        and @lists_outdated(saved, corrections, result)
+        and @lists_outdated(saved, corrections, result.0)
         and every name, _ in corrections.by_name { (old self).stores_one_called(saved, name) }
     }
   }
 
   named = @samples_named(corrections)
   corrections.check_names(named)
-  corrections.outdated_among(named)
+  (corrections.outdated_among(named), named.size)
 }
 
 // Labels aren't indexed, so this reads every bucket, once for all the corrections.
