@@ -10,9 +10,12 @@ pub fn name_of(sample: Sample) -> Name {
 // `line` is where it is in its sheet.
 pub data Correction { line: Size, results: Results }
 
-pub data Corrections { by_name: Map<Name, Correction> = Map() }
+// Whether a correction is for the only sample with its name, or for each one that has it.
+pub type Naming = only_sample | each_sample
 
-pub type Reason = none_stored | several_stored | named_twice
+pub data Corrections { by_name: Map<Name, Correction> = Map(), naming: Naming = :only_sample }
+
+pub type Reason = none_stored | several_stored | made_identical | named_twice
 
 pub data Refusal { line: Size, name: Name, reason: Reason }
 
@@ -21,6 +24,8 @@ pub fn Refusal.message(self) -> Text {
   why = match @reason {
     :none_stored => "no stored sample has {name}"
     :several_stored => "several stored samples have {name}"
+    :made_identical =>
+      "this would make two stored samples with {name} identical, so one would be lost"
     :named_twice => "an earlier row already names the sample with {name}"
   }
 
@@ -56,12 +61,15 @@ pub spec fn Corrections.corrected(self, sample: Sample) -> Sample {
   }
 }
 
-// Fails at the first correction that doesn't name exactly one of these samples.
+// Fails at the first correction that names none of these samples, names several where it may name
+// only one, or would make two of them identical.
 pub fn Corrections.check_names(self, samples: Set<Sample>) {
   claim succeeds == every name, _ in @by_name {
     (any sample in samples { is_called(sample, name) }) and every a in samples {
       every b in samples {
-        if is_called(a, name) and is_called(b, name) { a == b }
+        if is_called(a, name) and is_called(b, name) and a != b {
+          @naming is :each_sample and @corrected(a) != @corrected(b)
+        }
       }
     }
   }
@@ -88,15 +96,31 @@ pub fn Corrections.check_names(self, samples: Set<Sample>) {
     if not found.add(name) { repeated.add(name) }
   }
 
+  collapsing = @names_made_identical(samples.filter(sample => repeated.has(name_of(sample))))
   for name, correction in @by_name {
     if not found.has(name) {
       fail Refusal { line: correction.line, name, reason: :none_stored }
     }
 
-    if repeated.has(name) {
+    if @naming is :only_sample and repeated.has(name) {
       fail Refusal { line: correction.line, name, reason: :several_stored }
     }
+
+    if collapsing.has(name) {
+      fail Refusal { line: correction.line, name, reason: :made_identical }
+    }
   }
+}
+
+// The names under which two of these samples would be the same once corrected. A grid would keep
+// just one of the two.
+fn Corrections.names_made_identical(self, samples: Set<Sample>) -> Set<Name> {
+  var seen = Set<Sample>(), names = Set<Name>()
+  for sample in samples {
+    if not seen.add(@apply(sample)) { names.add(name_of(sample)) }
+  }
+
+  names
 }
 
 pub fn Corrections.apply(self, sample: Sample) -> Sample {

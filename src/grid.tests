@@ -1,6 +1,6 @@
 import random
 import system { FakeDisk }
-import ./correction { Correction, Refusal }
+import ./correction { Correction, Naming, Reason, Refusal }
 import ./sample { Value, blank, max_value }
 
 with Fs, Disk, FileInfo, FileControl = FakeDisk.new()
@@ -16,7 +16,7 @@ data SmallRow { pick: u8, results: [Small?; 3] }
 
 type Step =
   | insert(List<SmallSample>)
-  | update(List<SmallRow>)
+  | update(List<SmallRow>, Naming)
   | remove(SmallQuery)
   | search(SmallQuery)
   | reopen
@@ -130,33 +130,41 @@ fn with_results(sample: Sample, results: [Small?; 3]) -> Sample {
   }
 }
 
-// A row that names several samples has to be refused, and is then left out.
-fn expect_update(edit grid: Grid, edit model: Set<Sample>, rows: [SmallRow]) {
+// The model's rule for why a row that names these samples is refused, if it is.
+fn reason_to_refuse(named: Set<Sample>, results: [Small?; 3], naming: Naming) -> Reason? {
+  if naming is :only_sample and named.size > 1 { return :several_stored }
+  left = Set.of(named.map(sample => with_results(sample, results)))
+  if left.size < named.size { :made_identical } else { none }
+}
+
+// A row that has to be refused is then left out.
+fn expect_update(edit grid: Grid, edit model: Set<Sample>, rows: [SmallRow], naming: Naming) {
   if model.is_empty() { return }
-  var corrections = Corrections {}, changes = Map<Sample, Sample>()
+  var corrections = Corrections { naming }, changes = Map<Sample, Sample>(), unchanged_count = 0
   for line, row in rows {
-    sample = model.key_at(row.pick % model.size)
-    name = Name { label: sample.label, depth: sample.point[3] }
+    picked = model.key_at(row.pick % model.size)
+    name = Name { label: picked.label, depth: picked.point[3] }
     if corrections.by_name.has(name) { continue }
     corrections.add(name, Correction {
       line,
       results: [row.results[0], row.results[1], row.results[2]],
     })
 
-    if model.count(other => other.label == name.label and other.point[3] == name.depth) > 1 {
-      expect grid.update(corrections) fails Refusal { line, name, reason: :several_stored }
+    named = model.filter(sample => sample.label == name.label and sample.point[3] == name.depth)
+    if reason_to_refuse(named, row.results, naming) is some(reason) {
+      expect grid.update(corrections) fails Refusal { line, name, reason }
       _ = corrections.by_name.swap_remove(name)
-    } else if with_results(sample, row.results) != sample {
-      changes[sample] = with_results(sample, row.results)
+      continue
+    }
+
+    for sample in named {
+      corrected = with_results(sample, row.results)
+      if corrected == sample { unchanged_count += 1 } else { changes[sample] = corrected }
     }
   }
 
   grid.reshaping = Reshaping {}
-  expect grid.update(corrections) == Updated {
-    changed_count: changes.size,
-    unchanged_count: corrections.by_name.size - changes.size,
-  }
-
+  expect grid.update(corrections) == Updated { changed_count: changes.size, unchanged_count }
   model = Set.of(model.map(sample => changes.get(sample) else sample))
   expect_search(edit grid, model, all_samples)
 
@@ -189,7 +197,7 @@ test "a grid agrees with a plain set of samples" (capacity: SmallCapacity, steps
       :insert(samples) => for each in samples {
         expect_insert(edit grid, edit model, each.sample())
       }
-      :update(rows) => expect_update(edit grid, edit model, rows)
+      :update(rows, naming) => expect_update(edit grid, edit model, rows, naming)
       :remove(query) => expect_remove(edit grid, edit model, query.query())
       :search(query) => expect_search(edit grid, model, query.query())
       :reopen => grid = reopened(grid)
@@ -213,9 +221,29 @@ test "updates agree with a plain set, where each sample has its own label" (
   }
 
   for rows in sheets {
-    expect_update(edit grid, edit model, rows)
+    expect_update(edit grid, edit model, rows, :only_sample)
     grid = reopened(grid)
     expect grid.sample_count == samples.size
+  }
+}
+
+test "updates of each sample agree with a plain set, where most samples are repeat tests" (
+  capacity: SmallCapacity,
+  samples: List<SmallSample>,
+  sheets: List<List<SmallRow>>,
+) {
+  var grid = create("db", capacity), model = Set<Sample>()
+  for each in samples {
+    var sample = each.sample()
+    sample.point[3] = sample.point[3].floor_mod(2)
+    expect_insert(edit grid, edit model, sample)
+  }
+
+  stored_count = model.size
+  for rows in sheets {
+    expect_update(edit grid, edit model, rows, :each_sample)
+    grid = reopened(grid)
+    expect grid.sample_count == stored_count
   }
 }
 

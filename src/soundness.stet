@@ -125,12 +125,30 @@ spec fn Grid.lists_buckets_in(self, saved: Saved, block: Block, ids: [BucketId])
     }
 }
 
-// Whether exactly one stored sample has this label and depth.
-spec fn Grid.stores_one_called(self, saved: Saved, name: Name) -> Bool {
-  (any sample: Sample { @stores(saved, sample) and is_called(sample, name) }) and every a: Sample {
+// Whether each correction names a stored sample, and just one if that's all that it may name.
+spec fn Grid.stores_named(self, saved: Saved, corrections: Corrections) -> Bool {
+  every name, _ in corrections.by_name {
+    (any sample: Sample { @stores(saved, sample) and is_called(sample, name) })
+      and (corrections.naming is :each_sample or @stores_at_most_one_called(saved, name))
+  }
+}
+
+spec fn Grid.stores_at_most_one_called(self, saved: Saved, name: Name) -> Bool {
+  every a: Sample {
     every b: Sample {
       if @stores(saved, a) and @stores(saved, b) and is_called(a, name) and is_called(b, name) {
         a == b
+      }
+    }
+  }
+}
+
+// Whether any two stored samples still differ once they're corrected.
+spec fn Grid.keeps_apart(self, saved: Saved, corrections: Corrections) -> Bool {
+  every a: Sample {
+    every b: Sample {
+      if @stores(saved, a) and @stores(saved, b) and a != b {
+        corrections.corrected(a) != corrections.corrected(b)
       }
     }
   }

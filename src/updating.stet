@@ -32,23 +32,17 @@ pub fn Grid.update(edit self, corrections: Corrections) -> Updated {
     }
   }
 
-  // Each correction names exactly one stored sample.
+  // Each correction names a stored sample, and exactly one unless it's for each that has its name.
   claim every saved: Saved {
     if succeeds and reads_agree_with(saved) and (old self).is_sound(saved) {
-      every name, _ in corrections.by_name { (old self).stores_one_called(saved, name) }
+      (old self).stores_named(saved, corrections)
     }
   }
 
   // No two samples become one.
   claim every saved: Saved {
     if succeeds and reads_agree_with(saved) and (old self).is_sound(saved) {
-      every a: Sample {
-        every b: Sample {
-          if (old self).stores(saved, a) and (old self).stores(saved, b) and a != b {
-            corrections.corrected(a) != corrections.corrected(b)
-          }
-        }
-      }
+      (old self).keeps_apart(saved, corrections)
     }
   }
 
@@ -71,14 +65,15 @@ pub fn Grid.update(edit self, corrections: Corrections) -> Updated {
   Updated { changed_count: outdated.size, unchanged_count: named_count - outdated.size }
 }
 
-// The stored samples that the corrections change, and how many they name. It fails unless each
-// names exactly one.
+// The stored samples that the corrections change, and how many they name. It fails if `check_names`
+// refuses one.
 fn Grid.find_outdated(edit self, corrections: Corrections) -> (List<Sample>, Size) {
   claim every saved: Saved {
     if succeeds and reads_agree_with(saved) and (old self).is_sound(saved) {
       @is_reshaped_from(old self, saved)
         and @lists_outdated(saved, corrections, result.0)
-        and every name, _ in corrections.by_name { (old self).stores_one_called(saved, name) }
+        and (old self).stores_named(saved, corrections)
+        and (old self).keeps_apart(saved, corrections)
     }
   }
 
