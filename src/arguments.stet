@@ -3,6 +3,7 @@ import cli
 import system
 import ./block { Block }
 import ./bucket { Capacity, Query }
+import ./correction { Naming }
 import ./range { Range }
 import ./sample { InvalidSample, Sample }
 
@@ -10,14 +11,14 @@ import ./sample { InvalidSample, Sample }
 pub data Arguments { folder: cli.File, command: Command }
 
 pub type Command =
-  | create(Create)                // start an empty grid file
-  | add(label: Text, Measured)    // store one sample
-  | import(file: cli.FileOrDash)  // store all the samples of a CSV file, or none
-  | update(file: cli.FileOrDash)  // change stored results as a CSV file says, all or none
-  | search(Search)                // print the matching samples as CSV, and the buckets read
-  | delete(Delete)                // remove the matching samples
-  | show                          // print the counts and the dividing lines
-  | check                         // read the whole grid file, and report any damage
+  | create(Create)                        // start an empty grid file
+  | add(label: Text, Measured)            // store one sample
+  | import(file: cli.FileOrDash)          // store all the samples of a CSV file, or none
+  | update(file: cli.FileOrDash, Update)  // change stored results as a CSV file says, all or none
+  | search(Search)                        // print the matching samples as CSV, and the buckets read
+  | delete(Delete)                        // remove the matching samples
+  | show                                  // print the counts and the dividing lines
+  | check                                 // read the whole grid file, and report any damage
 
 pub data Create {
   capacity: Capacity = 128,  // how many samples a bucket holds
@@ -28,6 +29,11 @@ pub data Measured {
   clay: Text?,        // percent
   phosphorus: Text?,  // mg/dm³
   depth: Text,        // cm
+}
+
+pub data Update {
+  // let a row change every sample with its label and depth, unless two would become identical
+  each: Bool,
 }
 
 pub type DepthRange = Range where it.low != sample.blank, "can't be none, since no depth is blank"
@@ -55,6 +61,7 @@ pub data Delete {
 pub Arguments is cli.Cli { folder as "FOLDER", command as "COMMAND" }
 Create is cli.Cli
 Measured is cli.Cli
+Update is cli.Cli
 
 Search is cli.Cli {
   acidity as "--acidity RANGE",
@@ -75,6 +82,10 @@ pub fn Measured.sample(self, argument: Str) -> Sample {
   label = typed.utf8() else fail InvalidSample.label_not_utf8
   results = [@acidity, @clay, @phosphorus]
   sample.parse(label, @depth, measurement => results[Int(measurement)]).into_sample()
+}
+
+pub fn Update.naming(self) -> Naming {
+  if @each { :each_sample } else { :only_sample }
 }
 
 pub fn Search.query(self) -> Query { query_of([@acidity, @clay, @phosphorus, @depth], @label) }

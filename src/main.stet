@@ -99,7 +99,8 @@ fn run(arguments: Arguments) {
     :create(options) => create(folder, options.capacity)
     :add(label, measured) => add(folder, [measured.sample(label)])
     :import(file) => add(folder, sheet.read(read_input(file.path())))
-    :update(file) => update(folder, sheet.read_corrections(read_input(file.path())))
+    :update(file, options) =>
+      update(folder, sheet.read_corrections(read_input(file.path()), options.naming()))
     :search(options) => search(folder, options)
     :delete(options) => delete(folder, options.query())
     :show => show(folder)

@@ -237,10 +237,11 @@ test "one bad row refuses a whole update" with scenarios {
     ),
   )
   with_blanks(each(1, 128), () => {
-    before = stored_pages()
-    expect run_command("db update -", input: "label,depth,acidity\nC,20,5.5\n{row}\n")
-      == CommandResult { exit_code: 2, stderr: "soilgrid: line 3: {reason}\n" }
-    expect stored_pages() == before and read_file_bytes("db/grid.journal") is none
+    expect_update_refused(
+      "db update -",
+      "label,depth,acidity\nC,20,5.5\n{row}\n",
+      "line 3: {reason}",
+    )
   })
 }
 
@@ -250,6 +251,99 @@ test "an update says how it reshaped the grid" with scenarios {
       Change.update.command,
       "updated 2 samples, split 1 bucket, drew 1 line, refused 1 merge that wouldn't be rectangular\n",
     )
+  })
+}
+
+const repeat_tests = "A,4.8,,2,40\nA,5.1,,4,20\nA,5.3,,4.4,20\nB,5.6,38,9,20\nB,5.7,,9,20\n"
+  + "B,5.9,41,10,20\nC,6,55,12,20\n"
+
+// Runs a test's commands beside a grid file of those rows, and a sheet of their clay.
+fn with_repeat_tests(capacity: Capacity, scene: fn()) {
+  scenarios.run(main, autostart: false, () => {
+    expect_output("db create --capacity {capacity}", "created an empty grid file\n")
+    write_file("lab.csv", header + repeat_tests)
+    expect run_command("db import lab.csv").stdout.starts_with("added 7 samples")
+    write_file("clay.csv", "label;depth;clay\nA;20;42,5\nB;20;38\nC;20;55\n")
+    scene()
+  })
+}
+
+test "with --each, a row fills in all of a sample's repeat tests" with scenarios {
+  command = each("db update clay.csv --each", "db update --each clay.csv")
+  with_repeat_tests(128, () => {
+    expect_update_refused(
+      "db update -",
+      "label,depth,clay\nC,20,50\nA,20,42\n",
+      "line 3: several stored samples have the label \"A\" and depth 20",
+    )
+
+    expect_output(command, "updated 4 samples, 2 unchanged\n")
+    updated = stored_pages()
+    expect_output(command, "updated 0 samples, 6 unchanged\n")
+    expect stored_pages() == updated
+
+    expect run_command("db update --each -", input: "label,depth,acidity,phosphorus\nA,20,,none\n")
+      == CommandResult { stdout: "updated 2 samples\n" }
+    expect run_command("db search").stdout
+      == "{header}A,4.8,,2,40\nA,5.1,42.5,,20\nA,5.3,42.5,,20\nB,5.6,38,9,20\nB,5.7,38,9,20\n"
+        + "B,5.9,38,10,20\nC,6,55,12,20\n"
+  })
+}
+
+fn expect_update_refused(command: Str, input: Str, message: Str) {
+  before = stored_pages()
+  expect run_command(command, input: input)
+    == CommandResult { exit_code: 2, stderr: "soilgrid: {message}\n" }
+  expect stored_pages() == before and read_file_bytes("db/grid.journal") is none
+}
+
+test "with --each, one bad row still refuses a whole update" with scenarios {
+  (rows, message) = each(
+    ("B,40,30", "line 3: no stored sample has the label \"B\" and depth 40"),
+    ("E,20,", "line 3: no stored sample has the label \"E\" and depth 20"),
+    (
+      "C,20,31\nB,20.0,30",
+      "line 4: an earlier row already names the sample with the label \"B\" and depth 20",
+    ),
+    (
+      "A,20,101",
+      "line 3: clay has to be a percentage from 0 to 100, with at most two decimal places, "
+        + "but it's \"101\"",
+    ),
+  )
+  with_repeat_tests(each(1, 128), () => {
+    expect_update_refused("db update - --each", "label,depth,clay\nB,20,30\n{rows}\n", message)
+  })
+}
+
+// B's first two tests have the same phosphorus. The last row would change only the second of them.
+test "with --each, a row that would make two samples identical is refused" with scenarios {
+  results = each("6,40,", "none,none,", "6,40,8", "5.6,38,")
+  with_repeat_tests(each(1, 128), () => {
+    expect_update_refused(
+      "db update - --each",
+      "{header}C,,50,,20\nB,{results},20\n",
+      "line 3: this would make two stored samples with the label \"B\" and depth 20 identical, "
+        + "so one would be lost",
+    )
+  })
+}
+
+test "with --each, samples may end up alike in all but one result, label or depth" with scenarios {
+  with_repeat_tests(each(1, 128), () => {
+    rows = "A,6,,2,40\nA,6,,,20\nB,6,,2,20\nC,6,38,2,20\n"
+    expect run_command("db update - --each", input: header + rows).stdout
+      .starts_with("updated 7 samples")
+    expect run_command("db search").stdout
+      == "{header}A,6,,2,40\nA,6,,4,20\nA,6,,4.4,20\nB,6,,2,20\nB,6,38,2,20\nB,6,41,2,20\n"
+        + "C,6,38,2,20\n"
+    expect_output("db check", "no damage found\n")
+  })
+}
+
+test "update's help describes --each" with scenarios {
+  scenarios.run(main, autostart: false, () => {
+    expect run_command("db update --help").stdout.contains("every sample with its label and depth")
   })
 }
 
@@ -487,6 +581,13 @@ test "whatever fails, a change happens completely or not at all" with scenarios 
   with_more_to_import(() => check_all_or_nothing(change.command, reads: state_commands))
 }
 
+test "whatever fails, an update with --each changes all its samples or none" with scenarios {
+  with_repeat_tests(
+    2,
+    () => check_all_or_nothing("db update clay.csv --each", reads: state_commands),
+  )
+}
+
 test "whatever fails, a grid file is created completely or not at all" with scenarios {
   scenarios.run(
     main,
@@ -507,4 +608,18 @@ test "two commands at once act as if one ran after the other" with scenarios {
     ("db search", Change.import.command),
   )
   with_more_to_import(() => check_concurrent(first, second, reads: state_commands))
+}
+
+// If the first `add` runs before the update, the update is refused. The second is filled in.
+test "an update with --each and another command act as if one ran after the other" with scenarios {
+  other = each(
+    "db add A --acidity 5.1 --clay 40 --phosphorus 4 --depth 20",
+    "db add A --acidity 5.2 --depth 20",
+    "db update clay.csv --each",
+    "db search",
+  )
+  with_repeat_tests(
+    2,
+    () => check_concurrent("db update clay.csv --each", other, reads: state_commands),
+  )
 }

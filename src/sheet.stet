@@ -1,6 +1,6 @@
 // Samples, and corrections to them, as CSV.
 import csv
-import ./correction { Correction, Corrections, Name }
+import ./correction { Correction, Corrections, Name, Naming }
 import ./sample { Entry, Measurement, Sample, blank, result_count, value_text }
 
 const label_column = "label"
@@ -17,8 +17,8 @@ pub fn read(contents: [u8]) -> List<Sample> {
   samples
 }
 
-pub fn read_corrections(contents: [u8]) -> Corrections {
-  var corrections = Corrections {}
+pub fn read_corrections(contents: [u8], naming: Naming) -> Corrections {
+  var corrections = Corrections { naming }
   each_entry(contents, :any_result, (line, entry) => {
     name = Name { label: entry.label, depth: entry.depth }
     corrections.add(name, Correction { line, results: entry.results })

@@ -80,7 +80,7 @@ test complaint {
 
 test "in an update's sheet, none is a blank, and an empty cell or an absent column gives nothing" {
   sheet = "label;depth;clay;phosphorus\n A ;20,0;42,5;\n;;;\nD;20;none;0\nD;40; ;none\n"
-  expect read_corrections(sheet).by_name == Map.of_pairs([
+  expect read_corrections(sheet, :only_sample).by_name == Map.of_pairs([
     (Name { label: "A", depth: 20_00 }, Correction { line: 2, results: [none, 42_50, none] }),
     (Name { label: "D", depth: 20_00 }, Correction { line: 4, results: [none, blank, 0] }),
     (Name { label: "D", depth: 40_00 }, Correction { line: 5, results: [none, none, blank] }),
@@ -88,7 +88,7 @@ test "in an update's sheet, none is a blank, and an empty cell or an absent colu
 }
 
 fn update_complaint(contents: [u8]) -> Text {
-  _ = read_corrections(contents) catch failure {
+  _ = read_corrections(contents, :only_sample) catch failure {
     return match failure {
       InvalidSheet(e) => e.message
       correction.Refusal(e) => e.message()
