@@ -96,7 +96,7 @@ pub fn Corrections.check_names(self, samples: Set<Sample>) {
     if not found.add(name) { repeated.add(name) }
   }
 
-  collapsing = @names_made_identical(samples.filter(sample => repeated.has(name_of(sample))))
+  collapsing = if @naming is :each_sample { @names_made_identical(samples) } else { Set<Name>() }
   for name, correction in @by_name {
     if not found.has(name) {
       fail Refusal { line: correction.line, name, reason: :none_stored }
