@@ -115,8 +115,32 @@ pub fn Corrections.check_names(self, samples: Set<Sample>) {
 // The names under which two of these samples would be the same once corrected. A grid would keep
 // just one of the two.
 fn Corrections.names_made_identical(self, samples: Set<Sample>) -> Set<Name> {
+  claim every name: Name {
+    result.has(name) == any a in samples {
+      any b in samples {
+        a != b and @corrected(a) == @corrected(b) and name_of(a) == name
+      }
+    }
+  }
+
   var seen = Set<Sample>(), names = Set<Name>()
   for sample in samples {
+    invariant every each: Sample {
+      seen.has(each) == any a in samples { not _rest.has(a) and @corrected(a) == each }
+    }
+
+    invariant every name: Name {
+      names.has(name) == any a in samples {
+        any b in samples {
+          a != b
+            and not _rest.has(a)
+            and not _rest.has(b)
+            and @corrected(a) == @corrected(b)
+            and name_of(a) == name
+        }
+      }
+    }
+
     if not seen.add(@apply(sample)) { names.add(name_of(sample)) }
   }
 

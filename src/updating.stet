@@ -65,6 +65,41 @@ pub fn Grid.update(edit self, corrections: Corrections) -> Updated {
   Updated { changed_count: outdated.size, unchanged_count: named_count - outdated.size }
 }
 
+// What `update`'s claims mean to its user, without the rule for correcting a sample.
+pub proof fn rows_reach_just_their_samples(
+  earlier: Grid,
+  later: Grid,
+  saved: Saved,
+  corrections: Corrections,
+) {
+  require later.has_corrected(corrections, earlier, saved)
+
+  // Every sample that a row names has the results that the row gives.
+  claim every name, row in corrections.by_name {
+    every sample: Sample {
+      if later.stores(saved, sample) and is_called(sample, name) {
+        every axis in 0..3 {
+          if row.results[axis] is some(given) { sample.point[axis] == given }
+        }
+      }
+    }
+  }
+
+  // Each result was already stored under its sample's label and depth, or is from a row with those.
+  claim every sample: Sample {
+    if later.stores(saved, sample) {
+      name = Name { label: sample.label, depth: sample.point[3] }
+      any source: Sample {
+        earlier.stores(saved, source) and is_called(source, name) and every axis in 0..3 {
+          sample.point[axis] == source.point[axis]
+            or (corrections.by_name.get(name) is some(row)
+              and row.results[axis] == sample.point[axis])
+        }
+      }
+    }
+  }
+}
+
 // The stored samples that the corrections change, and how many they name. It fails if `check_names`
 // refuses one.
 fn Grid.find_outdated(edit self, corrections: Corrections) -> (List<Sample>, Size) {
