@@ -58,16 +58,23 @@ no damage found
   `none` makes it blank, and an empty cell leaves it alone. It's safe to run again.
 - The whole update is refused if a row is invalid, or names no stored sample, several, or the same
   one as an earlier row.
+- With `--each`, before or after FILE, a row names every stored sample with its label and depth, so
+  it can fill in the clay of all of a soil's repeat tests. Each keeps its own results where the row
+  gives none, and the summary counts samples, not rows. The other refusals still apply.
+- `--each` also refuses the whole update if a row would make two of its samples identical, since one
+  would be lost. That happens when they differ only in results that the row gives. Leave that row
+  out, or delete one of the two. To keep that test, add it again under a label of its own.
 - **Importing an old sheet again brings its old values back beside the new,** since `import` and
-  `add` never alter a stored sample. `update` then refuses that label and depth until you delete one.
+  `add` never alter a stored sample. `update` then refuses that label and depth until you delete one,
+  while `update --each` takes the two for repeat tests.
 - Grid files from before blanks need no conversion, and their zeros stay zeros. Once one has been
   changed, an earlier build refuses it as damaged.
 
 ## Size
 A million typical samples import in about a second, using 190 MB of memory, and take 46 MB on disk.
-Updating 10,000 of them takes under half a second. Measurements that often tie, are often blank or
-closely follow each other can cost ten times that, or much more, and so can a small capacity like
-the example's. For those, use `--capacity 1024`. NOTES.md has figures.
+Updating 10,000 of them takes under half a second, with `--each` too. Measurements that often tie,
+are often blank or closely follow each other can cost ten times that, or much more, and so can a small
+capacity like the example's. For those, use `--capacity 1024`. NOTES.md has figures.
 
 ## How it works
 | Files in src/ | Job |
@@ -75,7 +82,7 @@ the example's. For those, use `--capacity 1024`. NOTES.md has figures.
 | scale, layout, directory | Lines cut each scale into intervals. The paged directory maps each cell to a bucket, and grows at its end. |
 | block, bucket, divide | A bucket covers one block of cells. A full one separates its cells, or if it has only one, draws a line at its samples' median. |
 | grid, removal, updating, audit | Inserting, searching, deleting, merging, updating and checking. |
-| correction | Which sample an update's row names, and what it makes of it. |
+| correction | Which samples an update's row names, and what it makes of them. |
 | soundness, proofs/ | What it means for a grid to be right, and the lemmas. None of it is built. |
 | page, journal, pager | `grid.pages` has checksummed 4 KB pages, and a stamp for each that says which version of it is current. A change is saved whole in `grid.journal`, and then copied to them. |
 | main, arguments, sample, range, sheet, report | The command, and its input and output. |
@@ -92,9 +99,10 @@ bucket's rectangular block.
 - A new grid is sound and empty. Adding samples to a sound grid stores just those, and deleting
   removes just the ones that match. It stays sound, and keeps every other sample, through all the
   splits, merges, new lines, erased lines and redrawing that follow.
-- An update of a sound grid succeeds only if each row names exactly one stored sample. Each sample
-  then has the results that its row gives, and is otherwise as it was. None is added or lost, no two
-  become one, and the grid stays sound through the splits and merges that follow.
+- An update of a sound grid succeeds only if each row names exactly one stored sample, or with
+  `--each` at least one. Every sample that a row names then has the results that the row gives, and is
+  otherwise as it was, and no sample with another label or depth gets them. None is added or lost, no
+  two become one, and the grid stays sound through the splits and merges that follow.
 - A range that doesn't start with `none` has no blank in it, and `none` by itself has no number.
 - Each line that's drawn, in a redrawn grid too, is at a value that one of the grid's samples has.
 - Two buckets merge only into a rectangular block that covers exactly what they covered, and the
@@ -120,8 +128,8 @@ handed out again.
   says what can't be noticed.
 - That valid commands succeed, when buckets split and merge, which scale gets a line, when a grid is
   redrawn, and the counts that are printed.
-- Commands that run at the same time, turning options into ranges, and reading and printing numbers,
-  blanks and CSV, including an update's sheet.
+- Commands that run at the same time, reading `--each`, turning options into ranges, and reading and
+  printing numbers, blanks and CSV, including an update's sheet.
 
 ## What's checked at run time
 Each page that's read is checked against its checksum and its stamp, and each bucket against its
