@@ -90,30 +90,36 @@ capacity like the example's. For those, use `--capacity 1024`. NOTES.md has figu
 After a crash, `grid.journal` may be left in the folder. It's part of the data, so don't remove it.
 
 ## What's proved
-A grid is *sound* if the points that the directory sends to each bucket are exactly those of that
-bucket's rectangular block.
+A grid is *sound* if each bucket covers one rectangular block, and the directory sends it exactly the
+measurements in that block. A new grid is sound and empty. Starting from a sound grid:
 
-- A search of a sound grid gives every stored sample that matches, once, and no other. They come in
-  order of their labels, and then of their measurements.
-- That search reports each bucket that it reads, and the block of each one touches its ranges.
-- A new grid is sound and empty. Adding samples to a sound grid stores just those, and deleting
-  removes just the ones that match. It stays sound, and keeps every other sample, through all the
-  splits, merges, new lines, erased lines and redrawing that follow.
-- An update of a sound grid succeeds only if each row names exactly one stored sample, or with
-  `--each` at least one. Every sample that a row names then has the results that the row gives, and is
-  otherwise as it was, and no sample with another label or depth gets them. None is added or lost, no
-  two become one, and the grid stays sound through the splits and merges that follow.
+- A search gives every stored sample that matches, once, and no other. They come in order of their
+  labels, and then of their measurements.
+- A search reports each bucket that it reads, and reads only those whose blocks touch its ranges.
+- Adding stores the given samples and no others, though an exact repeat is kept only once. Deleting
+  removes just the samples that match.
+- An update succeeds only if each row names exactly one stored sample, or with `--each` at least one.
+  Every sample that a row names then has the row's results, and is otherwise as it was. No sample with
+  another label or depth gets them. No sample is added or lost, and no two become one.
+- Whatever splits, merges or redrawing follow a change, the grid stays sound and keeps its samples.
+
+Those proofs cover what one successful command does in memory. They take for granted that saved data
+reads the same each time, and that a page which holds a bucket isn't handed out again. Reading your
+options and your sheet, saving the result and printing it are only tested.
+
+These are proved too:
+
 - A range that doesn't start with `none` has no blank in it, and `none` by itself has no number.
-- Each line that's drawn, in a redrawn grid too, is at a value that one of the grid's samples has.
-- Two buckets merge only into a rectangular block that covers exactly what they covered, and the
-  two halves of a split block are never refused for their shape.
-- A commit that changes any page succeeds only if the journal was saved. It doesn't write or cut the
-  page file until then, and doesn't remove the journal until what it wrote there has been synced.
+- Each line is drawn at a value that one of the grid's samples has at the time.
+- Two buckets merge only into a rectangular block that covers exactly what they covered. The two
+  halves of a split block are never refused a merge for their shape.
+- Saving keeps to a safe order. It doesn't succeed or alter `grid.pages` until the journal is saved,
+  and doesn't remove the journal until what it wrote to `grid.pages` is on disk. That the whole change
+  gets into the journal, and from there into `grid.pages`, is only tested.
 - `search`, `show` and `check` write to no file.
 
-The first four stop at the pager. They're about one open grid, and calls that succeed. They take
-for granted that a saved record reads the same each time, and that a page which holds a bucket isn't
-handed out again.
+**No proof covers a folder or `grid.pages` that's moved or replaced while a change is running.** That
+can lose confirmed samples, or ruin the grid that took its place. See REVIEWS.md.
 
 ## What's only tested
 - That a grid is saved and opened again as it was, and so that it's still sound for the next command.
@@ -121,15 +127,16 @@ handed out again.
   scripts do so with 300,000 samples.
 - That files from earlier builds open, and take blanks and updates. That an earlier build refuses a
   changed file was only tried by hand.
-- What the proofs take for granted of the pager, which is compared with a plain map.
+- What the proofs take for granted about saved data and pages. The pager is compared with a plain map.
 - That a change, an update included, is all or nothing, and is kept once confirmed. A kill, a power
   cut and a failing disk are simulated at each file operation, and the built program is killed for real.
 - Noticing damage: changed bytes, a cut file, pages that are out of date and an old journal. NOTES.md
   says what can't be noticed.
 - That valid commands succeed, when buckets split and merge, which scale gets a line, when a grid is
   redrawn, and the counts that are printed.
-- Commands that run at the same time, reading `--each`, turning options into ranges, and reading and
-  printing numbers, blanks and CSV, including an update's sheet.
+- Commands that run at the same time.
+- Reading `--each`, giving each measurement the range that you typed, and reading and printing numbers,
+  blanks and CSV. That includes refusing an update's row that has an earlier row's label and depth.
 
 ## What's checked at run time
 Each page that's read is checked against its checksum and its stamp, and each bucket against its
